@@ -1,0 +1,19 @@
+// All that the console is given: one indexed picture, and a program for its palette.
+import ./program { Program, max_entries }
+
+pub const max_side = 4096
+
+pub type Side = Int where 1 <= it <= max_side
+pub type WriteBudget = Int where 0 <= it <= max_entries
+
+// How long a frame lasts, in hundredths of a second.
+pub type FrameTime = Int where 1 <= it <= 65_535
+
+pub data Cartridge {
+  width: Side,
+  height: Side,
+  frame_time: FrameTime,
+  write_budget: WriteBudget,  // how many entries can be rewritten between two frames
+  program: Program,
+  picture: List<u8>,  // each pixel's palette entry, row by row
+} where picture.size == width * height, every entry in picture { entry < program.taps.size }
