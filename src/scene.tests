@@ -1,0 +1,45 @@
+import random
+import ./sketches { Sketch, drawn_at, random_loop_time, random_sketches, row, scene_of }
+
+test "a scene shows what was drawn, at every moment" (seed: u32) {
+  var rng = random.new(seed)
+  drawn = random_sketches(edit rng)
+  scene = scene_of(drawn)
+  expect Set.of(scene.history_of).size == scene.histories.size
+  expect scene.histories.all(colors => shortest_loop(colors).size == colors.size)
+  for pixel, id in scene.history_of {
+    colors = scene.histories[id]
+    for time in 0..random_loop_time {
+      expect colors[time / scene.frame_time % colors.size]
+        == drawn_at(drawn, pixel % scene.width, pixel / scene.width, time)
+    }
+  }
+}
+
+test "uneven delays become frames of one length" {
+  layer = Layer { width: 1, height: 1, delays: [20, 50], histories: [[1, 2]], history_of: [0] }
+  scene = Scene.of([
+    Placed { layer },
+    Placed { layer: Layer { ..layer, delays: [3], histories: [[7]] }, left: 1 },
+  ])
+  expect scene.frame_time == 10
+  expect scene.histories == [[1, 1, 2, 2, 2, 2, 2], [7]]
+}
+
+fn blink(period: Size, otherwise: Ink) -> Sketch {
+  row([List.filled_by(period, frame => if frame == 0 { Ink(period) } else { otherwise })])
+}
+
+test "only a pixel that shows two loops has to wait for both" {
+  (slow, slower) = (blink(256, clear), blink(257, clear))
+  expect scene_of([slow, Sketch { ..slower, left: 1 }]).histories.map(each => each.size)
+    == [256, 257]
+  expect scene_of([slow, blink(257, 1)]).histories[0].size == 257
+  expect scene_of([blink(255, clear), slower]).histories[0].size == max_period
+  expect scene_of([slow, slower]) fails TooLarge.history
+}
+
+test "a loop can't be placed off the largest picture" {
+  expect scene_of([row([[1]], left: 4095)]).width == 4096
+  expect scene_of([row([[1]], left: 4096)]) fails TooLarge.picture
+}
