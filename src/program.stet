@@ -26,3 +26,26 @@ pub spec fn scheduled(program: Program, frame: Int) -> [Color] {
     schedule[(frame + tap.offset).floor_mod(schedule.size)]
   })
 }
+
+// In every frame from power-on, the program gives this entry the color that this history has.
+pub spec fn always_shows(program: Program, entry: Int, history: Schedule) -> Bool {
+  0 <= entry < program.taps.size and every frame: Size {
+    scheduled(program, frame)[entry] == history[frame % history.size]
+  }
+}
+
+// Compares one turn of the entry's ring with a history. Both have to be as short as they can be, or
+// equal ones may be missed.
+pub fn Program.shows(self, entry: Size, history: Schedule) -> Bool {
+  require entry < @taps.size
+  claim if result { always_shows(self, entry, history) }
+
+  tap = @taps[entry]
+  ring = @schedules[tap.counter]
+  if ring.size != history.size { return false }
+  for frame in 0..ring.size {
+    if ring[(frame + tap.offset) % ring.size] != history[frame] { return false }
+  }
+
+  true
+}

@@ -1,0 +1,57 @@
+import random
+import ./canvas { Ink }
+import ./console { Machine }
+import ./program { Color }
+import ./rom
+import ./sketches { Sketch, drawn_at, random_loop_time, random_sketches, row, scene_of }
+
+// Each pixel's colors, from the artist's frames.
+fn drawn_histories(drawn: [Sketch], scene: Scene) -> List<List<u32>> {
+  List.filled_by(scene.width * scene.height, pixel => {
+    List.filled_by(random_loop_time / scene.frame_time + 1, frame => {
+      drawn_at(drawn, pixel % scene.width, pixel / scene.width, frame * scene.frame_time)
+    })
+  })
+}
+
+// Each pixel's colors, from the console.
+fn played_histories(cartridge: Cartridge) -> List<List<u32>> {
+  var machine = Machine(rom.decode(rom.encode(cartridge)))
+  var screen: List<Color> = List.filled(cartridge.picture.size, 0)
+  var histories = List.filled(screen.size, List<u32>())
+  for _ in 0..=random_loop_time / cartridge.frame_time {
+    machine.sweep(edit screen)
+    for pixel, color in screen { histories[pixel].push(color) }
+    machine.blank()
+  }
+
+  expect machine.late_writes == 0
+  histories
+}
+
+fn plain_needs(pixels: [List<u32>]) -> Needs {
+  histories = Set.of(pixels)
+  var writes = 0
+  for frame in 1..pixels[0].size {
+    writes = max(writes, histories.count(colors => colors[frame] != colors[frame - 1]))
+  }
+
+  Needs { entries: histories.size, writes }
+}
+
+test "a scene that only just fits plays exactly" (seed: u32) {
+  var rng = random.new(seed)
+  drawn = random_sketches(edit rng)
+  scene = scene_of(drawn)
+  original = drawn_histories(drawn, scene)
+  needs = plain_needs(original)
+  compiled = compile(scene, Limits { entries: needs.entries, writes: needs.writes })
+  expect compiled.needs == needs
+  expect played_histories(compiled.cartridge) == original
+}
+
+test "256 phases of one wave fill the palette, and share one counter" {
+  wave = row(List.filled_by(256, x => List.filled_by(256, frame => Ink((x + frame) % 256))))
+  program = compile(scene_of([wave]), Limits { entries: 256, writes: 256 }).cartridge.program
+  expect program.taps.size == 256 and program.schedules.size == 1
+}
