@@ -3,6 +3,7 @@
 // A schedule is a ring of colors, one for each frame. Each schedule has a counter that turns the
 // ring by one step in every frame. A palette entry taps one ring, some steps ahead of its counter,
 // so entries whose colors are shifted copies of one another share a ring.
+import ./history { common_period }
 
 pub const max_entries = 256
 pub const max_period = 65_535  // The counters have 16 bits.
@@ -18,6 +19,13 @@ pub data Tap { counter: Size, offset: u16 }
 // Palette entry n is driven by taps[n].
 pub data Program { schedules: List<Schedule>, taps: List<Tap> }
   where taps.size <= max_entries, every tap in taps { tap.counter < schedules.size }
+
+// After how many frames all the counters are back at 0, or none if that's too many for an Int.
+pub fn Program.period(self) -> Int? {
+  var period = 1
+  for schedule in @schedules { period = try common_period(period, schedule.size) }
+  period
+}
 
 // The palette that a program asks for in a frame, counted from power-on.
 pub spec fn scheduled(program: Program, frame: Int) -> [Color] {

@@ -5,7 +5,13 @@ import ./gif_writer
 import ./layer { Layer }
 import ./scene { Placed, Scene }
 
-pub data Sketch { left: u16 = 0, top: u16 = 0, width: Int, delay: Int = 10, frames: List<List<Ink>> }
+pub data Sketch {
+  left: u16 = 0,
+  top: u16 = 0,
+  width: Int,
+  delay: Int = 10,
+  frames: List<List<Ink>>,
+}
 
 pub fn Sketch.height(self) -> Int { @frames[0].size / @width }
 pub fn Sketch.gif(self) -> List<u8> { gif_writer.encode(@width, @height(), @frames, @delay) }
@@ -50,5 +56,9 @@ pub fn drawn_at(sketches: [Sketch], x: Int, y: Int, time: Int) -> u32 {
 }
 
 pub fn scene_of(sketches: [Sketch]) -> Scene {
-  Scene.of(sketches.map(each => Placed { layer: Layer.from_gif(each.gif()), left: each.left, top: each.top }))
+  Scene.of(sketches.map(each => Placed {
+    layer: Layer.from_gif(each.gif()),
+    left: each.left,
+    top: each.top,
+  }))
 }
