@@ -5,6 +5,7 @@ import system
 import ./cartridge { Cartridge, WriteBudget }
 import ./compiler { Limits, PaletteSize }
 import ./console { Machine }
+import ./demo
 import ./gif_writer
 import ./layer { Layer }
 import ./recorder
@@ -16,6 +17,7 @@ type Command =
   | compile(loops: Loops, Compile)   // make a cartridge from GIFs, the backmost first
   | play(cartridge: cli.File, Play)  // run a cartridge on the console, and save its frames
   | list(cartridge: cli.File)        // print a cartridge's program
+  | demo(Demo)                       // draw three loops to try it on
 
 Command is cli.Cli
 
@@ -25,7 +27,7 @@ data Compile {
   out: cli.File,  // the cartridge to write
   at: List<Position>,  // where a loop's top left corner goes. Give one for each loop, or none
   colors: PaletteSize = 256,  // the palette's entries
-  writes: WriteBudget = 64,  // how many entries can change between two frames
+  writes: WriteBudget = 128,  // how many entries can change between two frames
 }
 
 Compile is cli.Cli { out as "-o --out", at as "--at X,Y" }
@@ -39,6 +41,12 @@ data Play {
 type FrameCount = Int where it >= 1
 
 Play is cli.Cli { out as "-o --out" }
+
+data Demo {
+  out: cli.File,  // the folder to put them in
+}
+
+Demo is cli.Cli { out as "-o --out" }
 
 data Position { x: u16, y: u16 }
 
@@ -159,11 +167,17 @@ fn default_frames(cartridge: Cartridge) -> FrameCount {
   )
 }
 
+fn run_demo(folder: Path) {
+  io.make_folders(folder) catch e { stop(:lost_output, e.unquoted()) }
+  for (name, gif) in demo.files() { save("{folder}/{name}", gif) }
+}
+
 fn run(command: Command) {
   match command {
     :compile(loops, options) => run_compile(loops, options)
     :play(file, options) => run_play(file, options)
     :list(file) => print(rom.listing(read_cartridge(file).program))
+    :demo(options) => run_demo(options.out.path())
   }
 }
 

@@ -14,3 +14,8 @@ printf 'P6\n1 1\n255\n\377\0\0P6\n1 1\n255\n\0\0\377' > expected.ppm
 "$PROGRAM" play blink.cart -o played.gif
 "$PROGRAM" compile played.gif -o again.cart
 cmp blink.cart again.cart
+
+# The demo fits the console as it comes.
+"$PROGRAM" demo -o demo
+"$PROGRAM" compile demo/sunset.gif demo/waterfall.gif demo/windows.gif -o demo.cart
+"$PROGRAM" play demo.cart -o demo.gif
