@@ -1,0 +1,105 @@
+// Chooses which histories get a palette entry when there are too many, and merges the rest into
+// them. An entry always shows a history that the artist drew, since an average would blur motion.
+import parallel
+import ./distance { Outline }
+import ./program { Schedule }
+
+// How a history is used in the picture.
+pub data Use { pixels: Int = 0, is_protected: Bool = false }
+
+// The colors that one entry shows, and the pixels that have been given to it.
+pub data Track { colors: Schedule, use: Use }
+
+pub data Merged { tracks: List<Track>, track_of: List<Size> }
+
+data Nearest { track: Size, distance: F64 }
+
+// Every protected history gets a track of its own, so `room` has to be enough for those.
+pub fn merge(histories: [Schedule], uses: [Use], room: Size) -> Merged {
+  require uses.size == histories.size, room >= max(uses.count(use => use.is_protected), 1)
+
+  outlines = parallel.map(histories, colors => Outline.of(colors))
+  var kept = List<Size>()
+  var nearest = List.filled(histories.size, Nearest { track: 0, distance: F64.infinity() })
+  protected = List.filled_by(uses.size, id => id).filter(id => uses[id].is_protected)
+  while kept.size < min(room, histories.size) {
+    next = protected.get(kept.size) else worst_served(nearest, uses)
+    nearest.parallel_chunks(1024, (first, edit part) => {
+      for n in 0..part.size {
+        id = first + n
+        if id != next and outlines[id].least_distance(outlines[next]) >= part[n].distance {
+          continue
+        }
+
+        part[n].consider(kept.size, distance.between(histories[id], histories[next]))
+      }
+    })
+
+    kept.push(next)
+  }
+
+  var members = List.filled(kept.size, List<(Size, Int)>())
+  for id, found in nearest { members[found.track].push((id, uses[id].pixels)) }
+  tracks = parallel.filled_by(kept.size, track => {
+    is_protected = track < protected.size
+    id = if is_protected {
+      kept[track]
+    } else {
+      most_typical(histories, members[track], kept[track])
+    }
+
+    pixels = members[track].sum(((_, count)) => count)
+    Track { colors: histories[id], use: Use { pixels, is_protected } }
+  })
+
+  Merged { tracks, track_of: nearest.map(found => found.track) }
+}
+
+fn Nearest.consider(edit self, track: Size, distance: F64) {
+  if distance < @distance { self = Nearest { track, distance } }
+}
+
+// The history whose pixels, between them, are furthest from their colors.
+fn worst_served(nearest: [Nearest], uses: [Use]) -> Size {
+  var worst = 0, most = 0.0
+  for id, found in nearest {
+    harm = found.distance * F64(uses[id].pixels)
+    if harm > most { (worst, most) = (id, harm) }
+  }
+
+  worst
+}
+
+// The first choice was an outlier, so look for a member that's closer to the middle of the group.
+fn most_typical(histories: [Schedule], members: [(Size, Int)], first_choice: Size) -> Size {
+  middle = distance.blend(histories, members, histories[first_choice].size)
+  (rival, _) = members.min_by(((id, _)) => distance.between(histories[id], middle))
+    else panic("a track has at least its own history")
+
+  if harm_of(rival, histories, members) < harm_of(first_choice, histories, members) {
+    rival
+  } else {
+    first_choice
+  }
+}
+
+fn harm_of(shown: Size, histories: [Schedule], members: [(Size, Int)]) -> F64 {
+  members.sum(((id, pixels)) => distance.between(histories[id], histories[shown]) * F64(pixels))
+}
+
+// Moves each history to the nearest track, once the tracks are final. One that's shown exactly
+// stays where it is.
+pub fn Merged.reassign(edit self, histories: [Schedule]) {
+  tracks = @tracks
+  outlines = tracks.map(track => Outline.of(track.colors))
+  @track_of.parallel_each((id, edit track) => {
+    outline = Outline.of(histories[id])
+    var best = Nearest { track, distance: distance.between(histories[id], tracks[track].colors) }
+    for rival in 0..tracks.size {
+      if outline.least_distance(outlines[rival]) >= best.distance { continue }
+      best.consider(rival, distance.between(histories[id], tracks[rival].colors))
+    }
+
+    track = best.track
+  })
+}

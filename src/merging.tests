@@ -1,0 +1,29 @@
+fn shown(histories: [Schedule], uses: [Use], room: Size) -> List<Schedule> {
+  var merged = merge(histories, uses, room)
+  merged.reassign(histories)
+  merged.track_of.map(track => merged.tracks[track].colors)
+}
+
+const common = Use { pixels: 100 }
+const rare = Use { pixels: 1 }
+
+test "a rare history is merged into the one that looks most like it" {
+  expect shown([[0, 200], [200, 0], [190, 0]], [common, common, rare], 2)
+    == [[0, 200], [200, 0], [200, 0]]
+}
+
+test "a protected history is kept, however rare it is" {
+  protected = Use { pixels: 1, is_protected: true }
+  expect shown([[0, 200], [200, 0], [190, 0]], [common, common, protected], 2)
+    == [[0, 200], [190, 0], [190, 0]]
+}
+
+test "a group is shown by its middle, and not by the outlier that began it" {
+  expect shown([[0], [200], [210], [220]], [common, rare, rare, rare], 2)
+    == [[0], [210], [210], [210]]
+}
+
+test "with room for all, nothing is merged" {
+  histories: List<Schedule> = [[1], [1, 2], [2, 1], [1, 1, 2]]
+  expect shown(histories, [rare; 4], 9) == histories
+}
