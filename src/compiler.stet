@@ -2,8 +2,10 @@
 import ./cartridge { Cartridge, WriteBudget }
 import ./linker
 import ./load { Load }
-import ./program { Schedule, max_entries }
+import ./merging { Use }
+import ./program { Program, Schedule, always_shows, max_entries }
 import ./scene { Scene }
+import ./thinning
 
 pub type PaletteSize = Int where 1 <= it <= max_entries
 pub data Limits { entries: PaletteSize, writes: WriteBudget }
@@ -19,23 +21,106 @@ pub fn Needs.fit(self, limits: Limits) -> Bool {
   @entries <= limits.entries and @writes <= limits.writes
 }
 
-pub data Compiled { cartridge: Cartridge, needs: Needs }
+// The lists have an item for each of the scene's histories.
+pub data Compiled {
+  cartridge: Cartridge,
+  needs: Needs,       // what the whole scene would take
+  peak_writes: Size,  // what the cartridge does take
+  uses: List<Use>,
+  entry_of: List<u8>,
+  is_exact: List<Bool>,
+}
 
-pub data DoesNotFit { needs: Needs }
+pub data ProtectedTooMuch { needs: Needs }
 
-pub fn compile(scene: Scene, limits: Limits) -> Compiled {
+// In every frame, the cartridge's program gives this pixel the color that the scene has there.
+spec fn is_faithful(cartridge: Cartridge, scene: Scene, pixel: Int) -> Bool {
+  0 <= pixel < min(cartridge.picture.size, scene.history_of.size)
+    and always_shows(
+      cartridge.program,
+      cartridge.picture[pixel],
+      scene.histories[scene.history_of[pixel]],
+    )
+}
+
+// Nothing is proved about the search. The promises are checked against the finished cartridge.
+pub fn compile(scene: Scene, is_protected: [Bool], limits: Limits) -> Compiled {
+  require is_protected.size == scene.history_of.size
+
+  claim if succeeds {
+    every pixel, id in scene.history_of {
+      if is_protected[pixel] or result.needs.fit(limits) or result.is_exact[id] {
+        is_faithful(result.cartridge, scene, pixel)
+      }
+    }
+  }
+
+  claim if succeeds { result.cartridge.program.taps.size <= limits.entries }
+  claim if succeeds { result.cartridge.write_budget == limits.writes }
+
   needs = Needs.of(scene.histories)
-  if not needs.fit(limits) { fail DoesNotFit { needs } }
+  uses = uses_of(scene, is_protected)
+  (program, entry_of) = plan(scene.histories, uses, limits)
+  is_exact =
+    List.filled_by(scene.histories.size, id => program.shows(entry_of[id], scene.histories[id]))
+  peak_writes = Load.of(List.filled_by(program.taps.size, entry => program.colors_of(entry))).peak()
 
-  linked = linker.link(scene.histories)
+  if program.taps.size > limits.entries or peak_writes > limits.writes {
+    panic("the program is over its limits")
+  }
+
+  fits = needs.fit(limits)
+  for pixel, id in scene.history_of {
+    if (fits or is_protected[pixel]) and not is_exact[id] { panic("a promised pixel isn't exact") }
+  }
+
   cartridge = Cartridge {
     width: scene.width,
     height: scene.height,
     frame_time: scene.frame_time,
     write_budget: limits.writes,
-    program: linked.program,
-    picture: scene.history_of.map(id => linked.entry_of[id]),
+    program,
+    picture: scene.history_of.map(id => entry_of[id]),
   }
 
-  Compiled { cartridge, needs }
+  Compiled { cartridge, needs, peak_writes, uses, entry_of, is_exact }
+}
+
+// A history is protected if any of its pixels is.
+fn uses_of(scene: Scene, is_protected: [Bool]) -> List<Use> {
+  var uses = List.filled(scene.histories.size, Use {})
+  for pixel, id in scene.history_of {
+    uses[id].pixels += 1
+    if is_protected[pixel] { uses[id].is_protected = true }
+  }
+
+  uses
+}
+
+// Returns the program, and the entry that shows each history.
+fn plan(histories: [Schedule], uses: [Use], limits: Limits) -> (Program, List<u8>) {
+  var protected = List<Schedule>()
+  for id, use in uses {
+    if use.is_protected { protected.push(histories[id]) }
+  }
+
+  needs = Needs.of(protected)
+  if not needs.fit(limits) { fail ProtectedTooMuch { needs } }
+
+  // Each of these steps changes nothing if there's no need.
+  var merged = merging.merge(histories, uses, limits.entries)
+  thinning.thin(edit merged.tracks, limits.writes)
+  merged.reassign(histories)
+
+  // Thinning may have left a track unused, or made two the same.
+  var tracks = Map<Schedule, Bool>(), positions = Map<Size, Int>()
+  track_of = merged.track_of.map(track => {
+    positions.get_or_insert_by(
+      track,
+      () => tracks.position_or_insert(merged.tracks[track].colors, true),
+    )
+  })
+
+  linked = linker.link(tracks.keys())
+  (linked.program, track_of.map(track => linked.entry_of[track]))
 }

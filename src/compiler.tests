@@ -30,6 +30,7 @@ fn played_histories(cartridge: Cartridge) -> List<List<u32>> {
 }
 
 fn plain_needs(pixels: [List<u32>]) -> Needs {
+  if pixels.is_empty() { return Needs { entries: 0, writes: 0 } }
   histories = Set.of(pixels)
   var writes = 0
   for frame in 1..pixels[0].size {
@@ -45,13 +46,58 @@ test "a scene that only just fits plays exactly" (seed: u32) {
   scene = scene_of(drawn)
   original = drawn_histories(drawn, scene)
   needs = plain_needs(original)
-  compiled = compile(scene, Limits { entries: needs.entries, writes: needs.writes })
+  compiled = compile(scene, original.map(_ => false), Limits {
+    entries: needs.entries,
+    writes: needs.writes,
+  })
+
   expect compiled.needs == needs
   expect played_histories(compiled.cartridge) == original
 }
 
 test "256 phases of one wave fill the palette, and share one counter" {
   wave = row(List.filled_by(256, x => List.filled_by(256, frame => Ink((x + frame) % 256))))
-  program = compile(scene_of([wave]), Limits { entries: 256, writes: 256 }).cartridge.program
+  program =
+    compile(scene_of([wave]), [false; 256], Limits { entries: 256, writes: 256 }).cartridge.program
   expect program.taps.size == 256 and program.schedules.size == 1
+}
+
+test "with too little room, protected pixels are exact, and the others say if they are" (
+  seed: u32,
+) {
+  var rng = random.new(seed)
+  drawn = random_sketches(edit rng)
+  scene = scene_of(drawn)
+  original = drawn_histories(drawn, scene)
+  is_protected = original.map(_ => rng.below(6) == 0)
+  protected = List.filled_by(original.size, pixel => pixel).filter(pixel => is_protected[pixel])
+  least = plain_needs(protected.map(pixel => original[pixel]))
+
+  if least.entries > 1 {
+    expect compile(scene, is_protected, Limits {
+      entries: least.entries - 1,
+      writes: 256,
+    }) fails ProtectedTooMuch { needs: least }
+  }
+
+  if least.writes > 0 {
+    expect compile(scene, is_protected, Limits {
+      entries: 256,
+      writes: least.writes - 1,
+    }) fails ProtectedTooMuch { needs: least }
+  }
+
+  limits = Limits {
+    entries: max(least.entries + rng.below(4), 1),
+    writes: least.writes + rng.below(3),
+  }
+
+  compiled = compile(scene, is_protected, limits)
+  played = played_histories(compiled.cartridge)
+  expect plain_needs(played).fit(limits)
+  expect plain_needs(played).writes == compiled.peak_writes
+  expect protected.all(pixel => played[pixel] == original[pixel])
+  for pixel, id in scene.history_of {
+    expect compiled.is_exact[id] == (played[pixel] == original[pixel])
+  }
 }

@@ -8,6 +8,7 @@ import ./console { Machine }
 import ./demo
 import ./gif_writer
 import ./layer { Layer }
+import ./load
 import ./recorder
 import ./rom
 import ./scene { Placed, Scene }
@@ -130,7 +131,14 @@ fn run_compile(loops: Loops, options: Compile) {
   refuse_to_replace(loops, options.out)
   scene = read_scene(loops, options.at)
   limits = Limits { entries: options.colors, writes: options.writes }
-  compiled = compiler.compile(scene, limits) catch _ { stop(:cannot_compile, "it doesn't fit") }
+  is_protected = List.filled(scene.history_of.size, false)
+  compiled = compiler.compile(scene, is_protected, limits) catch e {
+    stop(:cannot_compile, match e {
+      compiler.ProtectedTooMuch(too_much) => "the protected areas alone need --colors {too_much.needs.entries} --writes {too_much.needs.writes}"
+      load.Tangled(_) => "too many loops of unrelated lengths overlap to find the busiest frame"
+    })
+  }
+
   save(options.out.path(), rom.encode(compiled.cartridge))
 }
 

@@ -3,7 +3,7 @@
 // A schedule is a ring of colors, one for each frame. Each schedule has a counter that turns the
 // ring by one step in every frame. A palette entry taps one ring, some steps ahead of its counter,
 // so entries whose colors are shifted copies of one another share a ring.
-import ./history { common_period }
+import ./history { common_period, started_at }
 
 pub const max_entries = 256
 pub const max_period = 65_535  // The counters have 16 bits.
@@ -25,6 +25,14 @@ pub fn Program.period(self) -> Int? {
   var period = 1
   for schedule in @schedules { period = try common_period(period, schedule.size) }
   period
+}
+
+// An entry's colors, for one turn of its ring.
+pub fn Program.colors_of(self, entry: Size) -> Schedule {
+  require entry < @taps.size
+
+  ring = @schedules[@taps[entry].counter]
+  started_at(ring, @taps[entry].offset % ring.size)
 }
 
 // The palette that a program asks for in a frame, counted from power-on.
