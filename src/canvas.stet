@@ -9,6 +9,11 @@ pub type Ink = u32 where it <= clear
 pub data Area { left: Size, top: Size, right: Size, bottom: Size }
   where left <= right, top <= bottom
 
+// This is how the command line gives an area.
+pub Area is Shown {
+  fn text(self) -> Text { "{@left},{@top},{@width()},{@height()}" }
+}
+
 pub const nowhere = Area { left: 0, top: 0, right: 0, bottom: 0 }
 
 pub fn Area.of(left: u16, top: u16, width: u16, height: u16) -> Area {

@@ -2,6 +2,7 @@
 import cli
 import io
 import system
+import ./canvas { Area }
 import ./cartridge { Cartridge, WriteBudget }
 import ./compiler { Limits, PaletteSize }
 import ./console { Machine }
@@ -9,6 +10,7 @@ import ./demo
 import ./gif_writer
 import ./layer { Layer }
 import ./load
+import ./protection { Protection }
 import ./recorder
 import ./rom
 import ./scene { Placed, Scene }
@@ -29,9 +31,13 @@ data Compile {
   at: List<Position>,  // where a loop's top left corner goes. Give one for each loop, or none
   colors: PaletteSize = 256,  // the palette's entries
   writes: WriteBudget = 128,  // how many entries can change between two frames
+  protect: List<Rectangle>,  // an area that's never approximated
+  mask: List<cli.File>,  // a GIF whose drawn pixels are never approximated
 }
 
-Compile is cli.Cli { out as "-o --out", at as "--at X,Y" }
+Compile is cli.Cli {
+  out as "-o --out", at as "--at X,Y", protect as "--protect X,Y,W,H"
+}
 
 data Play {
   out: cli.FileOrDash,  // the GIF to write, or - for standard output
@@ -61,6 +67,21 @@ Position is FromText {
   fn read(text: Str) -> Position? {
     [x, y] = try pixel_counts(text) else return none
     Position { x, y }
+  }
+}
+
+data Rectangle { area: Area }
+
+Rectangle is Shown {
+  fn text(self) -> Text { "{@area}" }
+}
+
+Rectangle is FromText {
+  misfit = "must be X,Y,WIDTH,HEIGHT in pixels"
+
+  fn read(text: Str) -> Rectangle? {
+    [x, y, width, height] = try pixel_counts(text) else return none
+    Rectangle { area: Area.of(x, y, width, height) }
   }
 }
 
@@ -127,12 +148,32 @@ fn read_scene(loops: Loops, positions: [Position]) -> Scene {
   Scene.of(placed) catch e { stop(:cannot_compile, e.message) }
 }
 
+fn read_protection(scene: Scene, options: Compile) -> Protection {
+  var protection = Protection(scene.width, scene.height)
+  size = "{scene.width}x{scene.height}"
+  for rectangle in options.protect {
+    protection.add_area(rectangle.area) catch e {
+      stop(:bad_input, "--protect {rectangle}: {e.message}, which is {size}")
+    }
+  }
+
+  for file in options.mask {
+    mask = read_layer(file)
+    protection.add_mask(mask) catch e {
+      stop(:bad_input, "{file.text()}: {e.message}, which is {size}")
+    }
+  }
+
+  protection
+}
+
 fn run_compile(loops: Loops, options: Compile) {
   refuse_to_replace(loops, options.out)
+  refuse_to_replace(options.mask, options.out)
   scene = read_scene(loops, options.at)
   limits = Limits { entries: options.colors, writes: options.writes }
-  is_protected = List.filled(scene.history_of.size, false)
-  compiled = compiler.compile(scene, is_protected, limits) catch e {
+  protection = read_protection(scene, options)
+  compiled = compiler.compile(scene, protection.pixels, limits) catch e {
     stop(:cannot_compile, match e {
       compiler.ProtectedTooMuch(too_much) => "the protected areas alone need --colors {too_much.needs.entries} --writes {too_much.needs.writes}"
       load.Tangled(_) => "too many loops of unrelated lengths overlap to find the busiest frame"

@@ -57,6 +57,27 @@ test "a scene that takes too long to repeat needs --frames" with scenarios {
   })
 }
 
+test "the protected pixel keeps the only entry" with scenarios {
+  mark = each("--protect 1,0,1,1", "--mask lamp.gif")
+  with_tool(() => {
+    write_file("lamp.gif", row([[clear], [9], [clear]]).gif())
+    expect run_command("compile wave.gif --colors 1 {mark} -o c").exit_code == 0
+    expect run_command("list c").stdout == "    ring of 3: #000001 #000002 #000003\n000   tap +1\n"
+  })
+}
+
+test "protection that can't be honored is refused" with scenarios {
+  with_tool(() => {
+    expect run_command("compile wave.gif --writes 1 --protect 0,0,2,1 -o c")
+      == refusal(1, "the protected areas alone need --colors 2 --writes 2")
+    expect run_command("compile wave.gif --protect 2,0,2,1 -o c")
+      == refusal(2, "--protect 2,0,2,1: the area isn't inside the picture, which is 3x1")
+    expect run_command("compile wave.gif --mask lamp.gif -o c")
+      == refusal(2, "lamp.gif: a mask has to be the size of the picture, which is 3x1")
+    expect read_file_bytes("c") is none
+  })
+}
+
 test "bad input is refused" with scenarios {
   with_tool(() => {
     write_file("text", "hello")
@@ -75,6 +96,8 @@ test "an output never replaces an input" with scenarios {
   with_tool(() => {
     expect run_command("compile wave.gif -o ./wave.gif")
       == refusal(2, "writing ./wave.gif would replace wave.gif")
+    expect run_command("compile wave.gif --mask lamp.gif -o lamp.gif")
+      == refusal(2, "writing lamp.gif would replace lamp.gif")
     expect run_command("compile wave.gif -o c").exit_code == 0
     expect run_command("play c -o c") == refusal(2, "writing c would replace c")
   })
