@@ -12,6 +12,7 @@ import ./layer { Layer }
 import ./load
 import ./protection { Protection }
 import ./recorder
+import ./report
 import ./rom
 import ./scene { Placed, Scene }
 
@@ -33,6 +34,7 @@ data Compile {
   writes: WriteBudget = 128,  // how many entries can change between two frames
   protect: List<Rectangle>,  // an area that's never approximated
   mask: List<cli.File>,  // a GIF whose drawn pixels are never approximated
+  all: Bool,  // list every approximated history, and not just the most visible
 }
 
 Compile is cli.Cli {
@@ -181,6 +183,7 @@ fn run_compile(loops: Loops, options: Compile) {
   }
 
   save(options.out.path(), rom.encode(compiled.cartridge))
+  print(report.describe(scene, compiled, limits, options.all))
 }
 
 // Loops of unrelated lengths may take days to line up, and nobody wants that GIF by accident.
