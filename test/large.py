@@ -1,0 +1,82 @@
+#!/usr/bin/env python3
+# Runs the built program on the largest picture, the longest loop, and noise that can't possibly
+# fit. The GIFs and the expected frames are made here, with none of the program's code.
+import os
+import random
+import struct
+import subprocess
+import time
+
+PALETTE = [bytes([2 * n, 255 - n, n * 37 % 256]) for n in range(128)]
+CHANNELS = [bytes(color[c] for color in PALETTE).ljust(256, b"\0") for c in range(3)]
+
+
+def pieces(data, size):
+    return (data[at : at + size] for at in range(0, len(data), size))
+
+
+def save_gif(name, width, height, frames):
+    """With 7-bit pixels and a clear code every so often, each LZW code is just a byte."""
+    with open(name, "wb") as out:
+        out.write(b"GIF89a" + struct.pack("<HHBBB", width, height, 0x86, 0, 0) + b"".join(PALETTE))
+        for frame in frames:
+            codes = b"".join(b"\x80" + piece for piece in pieces(frame, 120)) + b"\x81"
+            out.write(b"," + struct.pack("<HHHHBB", 0, 0, width, height, 0, 7))
+            out.write(b"".join(bytes([len(block)]) + block for block in pieces(codes, 255)) + b"\0")
+        out.write(b";")
+
+
+def rgb(frame):
+    pixels = bytearray(3 * len(frame))
+    for c in range(3):
+        pixels[c::3] = frame.translate(CHANNELS[c])
+    return pixels
+
+
+def run(arguments):
+    start = time.time()
+    done = subprocess.run([os.environ["PROGRAM"], *arguments.split()], capture_output=True)
+    assert done.returncode == 0 and not done.stderr, (arguments, done.returncode, done.stderr)
+    print(f"{time.time() - start:6.2f} s  {arguments}")
+    return done.stdout
+
+
+def played(cartridge, width, height, count):
+    header = b"P6\n%d %d\n255\n" % (width, height)
+    stream = run(f"play {cartridge} --frames {count} --ppm -o -")
+    return [frame[len(header) :] for frame in pieces(stream, len(header) + 3 * width * height)]
+
+
+def check_exact(name, width, height, frames):
+    save_gif(f"{name}.gif", width, height, frames)
+    assert b"matches the original exactly" in run(f"compile {name}.gif --writes 256 -o {name}.cart")
+    assert played(f"{name}.cart", width, height, len(frames)) == [rgb(frame) for frame in frames]
+    run(f"list {name}.cart")
+    run(f"play {name}.cart --frames {len(frames)} -o {name}.out.gif")
+
+
+def random_pixels(count):
+    return random.randbytes(count).translate(bytes(range(128)) * 2)
+
+
+random.seed(1)
+
+stripes = bytes(n // 5 % 128 for n in range(4096 * 3))
+check_exact("wide", 4096, 4096, [b"".join(stripes[y + 5 * n :][:4096] for y in range(4096)) for n in range(3)])
+
+ring = random_pixels(65535) * 2
+check_exact("long", 16, 16, [ring[n : n + 256] for n in range(65535)])
+
+noise = [random_pixels(320 * 200) for _ in range(64)]
+save_gif("noise.gif", 320, 200, noise)
+report = run("compile noise.gif --protect 10,0,100,1 --all -o noise.cart").decode()
+frames = played("noise.cart", 320, 200, 64)
+assert len(frames) == len(noise)
+wrong = set()
+for got, drawn in zip(frames, map(rgb, noise)):
+    assert got[30:330] == drawn[30:330]
+    wrong.update(n for n in range(320 * 200) if n not in wrong and got[3 * n : 3 * n + 3] != drawn[3 * n : 3 * n + 3])
+
+# Every pixel has a history of its own, so the report has to list just those that were wrong.
+listed = [line.split()[0] for line in report.splitlines() if " entry " in line]
+assert sorted(listed) == sorted(f"{n % 320},{n // 320}" for n in wrong)
