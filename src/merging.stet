@@ -1,6 +1,7 @@
 // Chooses which histories get a palette entry when there are too many, and merges the rest into
 // them. An entry always shows a history that the artist drew, since an average would blur motion.
 import parallel
+import random
 import ./distance { Outline }
 import ./program { Schedule }
 
@@ -18,12 +19,17 @@ data Nearest { track: Size, distance: F64 }
 pub fn merge(histories: [Schedule], uses: [Use], room: Size) -> Merged {
   require uses.size == histories.size, room >= max(uses.count(use => use.is_protected), 1)
 
+  if histories.size <= room {
+    tracks = List.filled_by(histories.size, id => Track { colors: histories[id], use: uses[id] })
+    return Merged { tracks, track_of: List.filled_by(histories.size, id => id) }
+  }
+
   outlines = parallel.map(histories, colors => Outline.of(colors))
-  var kept = List<Size>()
+  var kept = List<Size>(), rng = random.new(0)  // The same loops always give the same cartridge.
   var nearest = List.filled(histories.size, Nearest { track: 0, distance: F64.infinity() })
   protected = List.filled_by(uses.size, id => id).filter(id => uses[id].is_protected)
-  while kept.size < min(room, histories.size) {
-    next = protected.get(kept.size) else worst_served(nearest, uses)
+  while kept.size < room {
+    next = protected.get(kept.size) else next_to_keep(nearest, uses, room, edit rng)
     nearest.parallel_chunks(1024, (first, edit part) => {
       for n in 0..part.size {
         id = first + n
@@ -59,18 +65,18 @@ fn Nearest.consider(edit self, track: Size, distance: F64) {
   if distance < @distance { self = Nearest { track, distance } }
 }
 
-// The history whose pixels, between them, are furthest from their colors.
-fn worst_served(nearest: [Nearest], uses: [Use]) -> Size {
-  var worst = 0, most = 0.0
-  for id, found in nearest {
-    harm = found.distance * F64(uses[id].pixels)
-    if harm > most { (worst, most) = (id, harm) }
-  }
-
-  worst
+// A history's harm is how far its pixels, between them, are from their colors. If one has more than
+// an entry's fair share of all the harm, it's next. Otherwise the worst is probably a stray in a
+// noisy picture, and a draw by harm is more likely to land in a large area that's badly served.
+fn next_to_keep(nearest: [Nearest], uses: [Use], room: Size, edit rng: random.Rng) -> Size {
+  harms = List.filled_by(uses.size, id => nearest[id].distance * F64(uses[id].pixels))
+  worst = harms.find_max_by(harm => harm) else panic("a scene has a history")
+  if harms[worst] * F64(room) >= harms.sum() { return worst }
+  rng.weighted(harms) else panic("a history that isn't kept has some harm")
 }
 
-// The first choice was an outlier, so look for a member that's closer to the middle of the group.
+// The first choice may be an outlier, so look for a member that's closer to the middle of the
+// group.
 fn most_typical(histories: [Schedule], members: [(Size, Int)], first_choice: Size) -> Size {
   middle = distance.blend(histories, members, histories[first_choice].size)
   (rival, _) = members.min_by(((id, _)) => distance.between(histories[id], middle))

@@ -1,3 +1,5 @@
+import ./program { Color }
+
 fn shown(histories: [Schedule], uses: [Use], room: Size) -> List<Schedule> {
   var merged = merge(histories, uses, room)
   merged.reassign(histories)
@@ -26,4 +28,13 @@ test "a group is shown by its middle, and not by the outlier that began it" {
 test "with room for all, nothing is merged" {
   histories: List<Schedule> = [[1], [1, 2], [2, 1], [1, 1, 2]]
   expect shown(histories, [rare; 4], 9) == histories
+}
+
+test "a wide gradient gets more entries than a few bright strays" {
+  gradient: List<Schedule> = List.filled_by(20_000, n => [Color(n / 100 * 256 + n % 100)])
+  strays: List<Schedule> =
+    List.filled_by(8, n => List.filled_by(8, frame => Color(if frame == n { 0xFFFFFF } else { 0 })))
+  histories = gradient + strays
+  merged = merge(histories, histories.map(_ => rare), 8)
+  expect merged.tracks.count(track => track.colors.size == 1) >= 6
 }
