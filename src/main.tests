@@ -14,8 +14,8 @@ fn with_tool(scene: fn()) {
   })
 }
 
-fn refusal(exit_code: u8, message: Str) -> CommandResult {
-  CommandResult { exit_code, stderr: "stillwater: {message}\n" }
+fn message(exit_code: u8, text: Str) -> CommandResult {
+  CommandResult { exit_code, stderr: "stillwater: {text}\n" }
 }
 
 test "two loops compile, and play until they line up again" with scenarios {
@@ -52,7 +52,7 @@ test "a scene that takes too long to repeat needs --frames" with scenarios {
     write_file("b.gif", row([List.filled_by(103, frame => u32(frame))]).gif())
     expect run_command("compile a.gif b.gif --at 0,0 --at 1,0 -o c").exit_code == 0
     expect run_command("play c -o out.gif")
-      == refusal(2, "it takes over 10,000 frames to repeat, so give --frames")
+      == message(2, "it takes over 10,000 frames to repeat, so give --frames")
     expect run_command("play c -o out.gif --frames 3") == CommandResult {}
   })
 }
@@ -69,23 +69,37 @@ test "the protected pixel keeps the only entry" with scenarios {
 test "protection that can't be honored is refused" with scenarios {
   with_tool(() => {
     expect run_command("compile wave.gif --writes 1 --protect 0,0,2,1 -o c")
-      == refusal(1, "the protected areas alone need --colors 2 --writes 2")
+      == message(1, "the protected areas alone need --colors 2 --writes 2")
     expect run_command("compile wave.gif --protect 2,0,2,1 -o c")
-      == refusal(2, "--protect 2,0,2,1: the area isn't inside the picture, which is 3x1")
+      == message(2, "--protect 2,0,2,1: the area isn't inside the picture, which is 3x1")
     expect run_command("compile wave.gif --mask lamp.gif -o c")
-      == refusal(2, "lamp.gif: a mask has to be the size of the picture, which is 3x1")
+      == message(2, "lamp.gif: a mask has to be the size of the picture, which is 3x1")
     expect read_file_bytes("c") is none
+  })
+}
+
+test "play warns when it can't show what the cartridge asks for" with scenarios {
+  with_tool(() => {
+    expect run_command("compile wave.gif -o c").exit_code == 0
+    wave = rom.decode(read_file_bytes("c") else panic("it was written"))
+    write_file("c", rom.encode(Cartridge { ..wave, write_budget: 1 }))
+    expect run_command("play c --frames 2 -o out.gif")
+      == message(0, "the program overran its budget, and 2 writes came late")
+
+    write_file("c", rom.encode(Cartridge { ..wave, frame_time: 1 }))
+    expect run_command("play c -o out.gif")
+      == message(0, "a GIF can't show 100 frames a second, so this one plays at half speed")
   })
 }
 
 test "bad input is refused" with scenarios {
   with_tool(() => {
     write_file("text", "hello")
-    expect run_command("compile x -o c") == refusal(2, "x: no such file or folder")
-    expect run_command("compile text -o c") == refusal(2, "text: it isn't a GIF")
-    expect run_command("play wave.gif -o c") == refusal(2, "wave.gif: it isn't a cartridge")
+    expect run_command("compile x -o c") == message(2, "x: no such file or folder")
+    expect run_command("compile text -o c") == message(2, "text: it isn't a GIF")
+    expect run_command("play wave.gif -o c") == message(2, "wave.gif: it isn't a cartridge")
     expect run_command("compile wave.gif lamp.gif --at 1,1 -o c")
-      == refusal(2, "give --at once for each loop, or not at all")
+      == message(2, "give --at once for each loop, or not at all")
     expect run_command("compile wave.gif --at 1 -o c").exit_code == 2
     expect run_command("compile wave.gif --colors 257 -o c").exit_code == 2
     expect read_file_bytes("c") is none
@@ -95,11 +109,11 @@ test "bad input is refused" with scenarios {
 test "an output never replaces an input" with scenarios {
   with_tool(() => {
     expect run_command("compile wave.gif -o ./wave.gif")
-      == refusal(2, "writing ./wave.gif would replace wave.gif")
+      == message(2, "writing ./wave.gif would replace wave.gif")
     expect run_command("compile wave.gif --mask lamp.gif -o lamp.gif")
-      == refusal(2, "writing lamp.gif would replace lamp.gif")
+      == message(2, "writing lamp.gif would replace lamp.gif")
     expect run_command("compile wave.gif -o c").exit_code == 0
-    expect run_command("play c -o c") == refusal(2, "writing c would replace c")
+    expect run_command("play c -o c") == message(2, "writing c would replace c")
   })
 }
 
