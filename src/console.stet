@@ -10,6 +10,9 @@ pub type Machine {
   pub readonly palette: List<Color>,
   counters: List<Size>,
 }
+  // Nothing is ever redrawn.
+  claim every method { @cartridge == old @cartridge }
+
   claim @palette.size == @cartridge.program.taps.size
   claim are_at_frame(@counters, @cartridge.program, @frame)
 
@@ -46,8 +49,6 @@ pub fn Machine.sweep(self, edit screen: [Color]) {
 
 // Goes on to the next frame.
 pub fn Machine.blank(edit self) {
-  // Nothing is ever redrawn.
-  claim @cartridge == old @cartridge
   claim @frame == old @frame + 1
   claim differences(old @palette, @palette) <= @cartridge.write_budget
 
