@@ -13,6 +13,12 @@ pub data Limits { entries: PaletteSize, writes: WriteBudget }
 // What it takes to show some histories exactly: an entry each, and the writes in the busiest frame.
 pub data Needs { entries: Size, writes: Size }
 
+pub Needs is Shown {
+  fn text(self) -> Text {
+    "{@entries.with_noun("entry", "entries")}, and {@writes.with_noun("write", "writes")} in one frame"
+  }
+}
+
 pub fn Needs.of(histories: [Schedule]) -> Needs {
   Needs { entries: histories.size, writes: Load.of(histories).peak() }
 }

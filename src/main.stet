@@ -177,7 +177,7 @@ fn run_compile(loops: Loops, options: Compile) {
   protection = read_protection(scene, options)
   compiled = compiler.compile(scene, protection.pixels, limits) catch e {
     stop(:cannot_compile, match e {
-      compiler.ProtectedTooMuch(too_much) => "the protected areas alone need --colors {too_much.needs.entries} --writes {too_much.needs.writes}"
+      compiler.ProtectedTooMuch(too_much) => "the protected areas alone need {too_much.needs}"
       load.Tangled(_) => "too many loops of unrelated lengths overlap to find the busiest frame"
     })
   }

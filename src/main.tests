@@ -69,7 +69,7 @@ test "the protected pixel keeps the only entry" with scenarios {
 test "protection that can't be honored is refused" with scenarios {
   with_tool(() => {
     expect run_command("compile wave.gif --writes 1 --protect 0,0,2,1 -o c")
-      == message(1, "the protected areas alone need --colors 2 --writes 2")
+      == message(1, "the protected areas alone need 2 entries, and 2 writes in one frame")
     expect run_command("compile wave.gif --protect 2,0,2,1 -o c")
       == message(2, "--protect 2,0,2,1: the area isn't inside the picture, which is 3x1")
     expect run_command("compile wave.gif --mask lamp.gif -o c")
