@@ -14,3 +14,17 @@ SPEC.md is a short brief, so these were decided here. The owner may want other a
 4. A cartridge never needs more entries, or more writes in a frame, than I allowed, and the console never makes more.
 5. The report tells the truth: a pixel differs from what I drew exactly when the report lists its history.
 6. A damaged file gets a message and not a crash, and no output replaces one of my inputs.
+
+## Other rules
+- The console's frame is the longest time that divides the delays of all the GIFs with more than one frame. The write budget is for each such frame.
+- A GIF's delay of 0 or 10 ms counts as 100 ms, as in browsers. So a scene with 10 ms frames is saved as a GIF at half speed, with a warning. Its PPM frames are the same either way.
+- A GIF that's cut short or damaged is refused whole, even if its first frames could be read.
+- A GIF's background color and repeat count are ignored. Where no loop has drawn, the screen is black.
+- The picture reaches from 0,0 to the furthest edge of any loop.
+- A pixel that shows several loops, through transparency, repeats when they line up. If that takes over 65,535 frames, the scene is refused.
+- A scene is refused if finding its busiest frame would mean searching over 2^27 frames. It takes something like four loops of over 100 frames, with unrelated lengths, that all overlap one another.
+- Protecting a pixel also keeps every other pixel with the same history exact.
+- A protected area that's empty or reaches outside the picture is refused, and not clipped.
+- Approximations use only colors that the artist drew, and the same input always gives the same cartridge.
+- `play` needs `--frames` if the scene takes over 10,000 frames to repeat.
+- `demo` replaces files of the same three names in its folder.
