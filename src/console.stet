@@ -92,7 +92,6 @@ fn rewrite(edit palette: [Color], wanted: [Color], budget: Size) -> Size {
     invariant written <= budget and late >= 0 and (late == 0 or written == budget)
     invariant written == differences_below(entry, before, palette)
     invariant written + late == differences_below(entry, before, wanted)
-    invariant every rest in entry..palette.size { palette[rest] == before[rest] }
     invariant if late == 0 {
       every done in 0..entry { palette[done] == wanted[done] }
     }

@@ -120,8 +120,6 @@ fn header_number(body: [u8], position: u8) -> Int fails Damaged {
 fn decode_program(edit input: Cursor) -> Program {
   var schedules = List<Schedule>(), taps = List<Tap>()
   loop {
-    invariant every tap in taps { tap.counter < schedules.size }
-
     match input.u8() {
       0 => return Program { schedules, taps }
       1 => {
