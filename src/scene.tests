@@ -16,6 +16,15 @@ test "a scene shows what was drawn, at every moment" (seed: u32) {
   }
 }
 
+test "a frame is the longest time that divides the moving loops' delays" (seed: u32) {
+  var rng = random.new(seed)
+  drawn = random_sketches(edit rng)
+  delays = drawn.filter(each => each.frames.size > 1).flat_map(each => each.delays)
+  var longest = delays.min() else 10
+  while delays.any(delay => delay % longest != 0) { longest -= 1 }
+  expect scene_of(drawn).frame_time == longest
+}
+
 test "uneven delays become frames of one length" {
   layer = Layer { width: 1, height: 1, delays: [20, 50], histories: [[1, 2]], history_of: [0] }
   scene = Scene.of([
@@ -42,4 +51,6 @@ test "only a pixel that shows two loops has to wait for both" {
 test "a loop can't be placed off the largest picture" {
   expect scene_of([row([[1]], left: 4095)]).width == 4096
   expect scene_of([row([[1]], left: 4096)]) fails TooLarge.picture
+  expect scene_of([Sketch { ..row([[1]]), top: 4095 }]).height == 4096
+  expect scene_of([Sketch { ..row([[1]]), top: 4096 }]) fails TooLarge.picture
 }

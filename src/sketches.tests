@@ -9,17 +9,39 @@ pub data Sketch {
   left: u16 = 0,
   top: u16 = 0,
   width: Int,
-  delay: Int = 10,
+  delays: List<Int>,  // for each frame
   frames: List<List<Ink>>,
 }
 
 pub fn Sketch.height(self) -> Int { @frames[0].size / @width }
-pub fn Sketch.gif(self) -> List<u8> { gif_writer.encode(@width, @height(), @frames, @delay) }
+
+// The writer gives all of a file's frames one delay, so each frame is cut from a file of its own.
+pub fn Sketch.gif(self) -> List<u8> {
+  beginning = gif_writer.beginning(@width, @height())
+  var out = copy beginning
+  for n, frame in @frames {
+    file = gif_writer.encode(@width, @height(), [frame], @delays[n])
+    out.extend(file[beginning.size..file.size - gif_writer.ending.size])
+  }
+
+  concat([out, gif_writer.ending])
+}
+
+// The frame that's showing at a time, in hundredths of a second.
+fn Sketch.frame_at(self, time: Int) -> [Ink] {
+  var rest = time % @delays.sum(), n = 0
+  while rest >= @delays[n] {
+    rest -= @delays[n]
+    n += 1
+  }
+
+  @frames[n]
+}
 
 // A row of pixels with these histories, which all have the same length.
 pub fn row(histories: [List<Ink>], left: u16 = 0) -> Sketch {
   frames = List.filled_by(histories[0].size, frame => histories.map(history => history[frame]))
-  Sketch { left, width: histories.size, frames }
+  Sketch { left, width: histories.size, delays: frames.map(_ => 10), frames }
 }
 
 // They all repeat within this many hundredths of a second.
@@ -29,16 +51,28 @@ pub fn random_sketches(edit rng: Rng) -> List<Sketch> {
   inks: List<Ink> = [0, 0xFF8040, clear, 0x2040C0]
   List.filled_by(1 + rng.below(3), _ => {
     (width, height, ink_count) = (1 + rng.below(4), 1 + rng.below(3), 2 + rng.below(3))
+    delays = random_delays(edit rng)
     Sketch {
       left: u16(rng.below(3)),
       top: u16(rng.below(2)),
       width,
-      delay: [4, 6, 12][rng.below(3)],
-      frames: List.filled_by(1 + rng.below(4), _ => {
-        List.filled_by(width * height, _ => inks[rng.below(ink_count)])
-      }),
+      delays,
+      frames: delays.map(_ => List.filled_by(width * height, _ => inks[rng.below(ink_count)])),
     }
   })
+}
+
+// In some loops, frames take time from one another, which leaves the loop as long as it was.
+fn random_delays(edit rng: Rng) -> List<Int> {
+  var delays = List.filled(1 + rng.below(4), [4, 6, 12][rng.below(3)])
+  for _ in 0..rng.below(3) {
+    (from, to) = (rng.below(delays.size), rng.below(delays.size))
+    moved = rng.below(delays[from] - gif_writer.min_delay + 1)
+    delays[from] -= moved
+    delays[to] += moved
+  }
+
+  delays
 }
 
 // What the artist drew at a place and a time, in hundredths of a second.
@@ -47,7 +81,7 @@ pub fn drawn_at(sketches: [Sketch], x: Int, y: Int, time: Int) -> u32 {
   for sketch in sketches {
     (column, line) = (x - sketch.left, y - sketch.top)
     if 0 <= column < sketch.width and 0 <= line < sketch.height() {
-      ink = sketch.frames[time / sketch.delay % sketch.frames.size][line * sketch.width + column]
+      ink = sketch.frame_at(time)[line * sketch.width + column]
       if ink != clear { color = ink }
     }
   }
