@@ -3,16 +3,7 @@ import ./canvas { Ink }
 import ./console { Machine }
 import ./program { Color }
 import ./rom
-import ./sketches { Sketch, drawn_at, random_loop_time, random_sketches, row, scene_of }
-
-// Each pixel's colors, from the artist's frames.
-fn drawn_histories(drawn: [Sketch], scene: Scene) -> List<List<u32>> {
-  List.filled_by(scene.width * scene.height, pixel => {
-    List.filled_by(random_loop_time / scene.frame_time + 1, frame => {
-      drawn_at(drawn, pixel % scene.width, pixel / scene.width, frame * scene.frame_time)
-    })
-  })
-}
+import ./sketches { drawn_histories, plain_needs, random_loop_time, random_sketches, row, scene_of }
 
 // Each pixel's colors, from the console.
 fn played_histories(cartridge: Cartridge) -> List<List<u32>> {
@@ -29,22 +20,11 @@ fn played_histories(cartridge: Cartridge) -> List<List<u32>> {
   histories
 }
 
-fn plain_needs(pixels: [List<u32>]) -> Needs {
-  if pixels.is_empty() { return Needs { entries: 0, writes: 0 } }
-  histories = Set.of(pixels)
-  var writes = 0
-  for frame in 1..pixels[0].size {
-    writes = max(writes, histories.count(colors => colors[frame] != colors[frame - 1]))
-  }
-
-  Needs { entries: histories.size, writes }
-}
-
 test "a scene that only just fits plays exactly" (seed: u32) {
   var rng = random.new(seed)
   drawn = random_sketches(edit rng)
   scene = scene_of(drawn)
-  original = drawn_histories(drawn, scene)
+  original = drawn_histories(drawn)
   needs = plain_needs(original)
   compiled = compile(scene, original.map(_ => false), Limits {
     entries: needs.entries,
@@ -68,7 +48,7 @@ test "with too little room, protected pixels are exact, and the others say if th
   var rng = random.new(seed)
   drawn = random_sketches(edit rng)
   scene = scene_of(drawn)
-  original = drawn_histories(drawn, scene)
+  original = drawn_histories(drawn)
   is_protected = original.map(_ => rng.below(6) == 0)
   protected = List.filled_by(original.size, pixel => pixel).filter(pixel => is_protected[pixel])
   least = plain_needs(protected.map(pixel => original[pixel]))

@@ -2,8 +2,9 @@
 import server/scenarios {
   CommandResult, check_all_or_nothing, read_file_bytes, run_command, write_file,
 }
-import ./canvas { clear }
-import ./sketches { row }
+import random { Rng }
+import ./canvas { Ink, clear }
+import ./sketches { Sketch, drawn_histories, plain_needs, plain_size, random_sketches, row }
 
 // wave.gif is three phases of one wave, and lamp.gif blinks red over the middle one.
 fn with_tool(scene: fn()) {
@@ -16,6 +17,19 @@ fn with_tool(scene: fn()) {
 
 fn message(exit_code: u8, text: Str) -> CommandResult {
   CommandResult { exit_code, stderr: "stillwater: {text}\n" }
+}
+
+// Each pixel's colors, from the PPM pictures that `play` writes.
+fn played_histories(cartridge: Str, width: Int, height: Int, frames: Int) -> List<List<u32>> {
+  expect run_command("play {cartridge} --ppm --frames {frames} -o played") == CommandResult {}
+  stream = read_file_bytes("played") else panic("it was written")
+  header = "P6\n{width} {height}\n255\n"
+  pictures = stream.chunks(header.size + 3 * width * height).list()
+  expect pictures.size == frames and pictures.all(picture => picture.starts_with(header))
+  List.filled_by(width * height, pixel => {
+    at = header.size + 3 * pixel
+    pictures.map(bytes => u32(bytes[at]) * 0x1_0000 + u32(bytes[at + 1]) * 0x100 + bytes[at + 2])
+  })
 }
 
 test "two loops compile, and play until they line up again" with scenarios {
@@ -46,6 +60,13 @@ test "loops can be placed, and played as PPM" with scenarios {
   })
 }
 
+test "a loop can be placed lower down" with scenarios {
+  with_tool(() => {
+    expect run_command("compile wave.gif --at 0,1 -o c").exit_code == 0
+    expect played_histories("c", 3, 2, 2) == [[0, 0], [0, 0], [0, 0], [1, 2], [2, 3], [3, 1]]
+  })
+}
+
 test "a scene that takes too long to repeat needs --frames" with scenarios {
   with_tool(() => {
     write_file("a.gif", row([List.filled_by(101, frame => u32(frame))]).gif())
@@ -63,6 +84,87 @@ test "the protected pixel keeps the only entry" with scenarios {
     write_file("lamp.gif", row([[clear], [9], [clear]]).gif())
     expect run_command("compile wave.gif --colors 1 {mark} -o c").exit_code == 0
     expect run_command("list c").stdout == "    ring of 3: #000001 #000002 #000003\n000   tap +1\n"
+  })
+}
+
+test "each mark counts, and just where it is" with scenarios {
+  marks = each(
+    "--protect 0,1,1,2 --protect 1,0,1,1",
+    "--mask left.gif --mask top.gif",
+    "--protect 1,0,1,1 --mask left.gif",
+  )
+
+  with_tool(() => {
+    write_file("six.gif", still(2, [1, 2, 3, 4, 5, 6]).gif())
+    write_file("left.gif", still(2, [0, 0, 9, 0, 9, 0]).gif())
+    write_file("top.gif", still(2, [0, 9, 0, 0, 0, 0]).gif())
+    expect run_command("compile six.gif --colors 2 {marks} -o c")
+      == message(1, "the protected areas alone need 3 entries, and 0 writes in one frame")
+    expect run_command("compile six.gif --colors 3 {marks} -o c").exit_code == 0
+    expect Set.of(played_histories("c", 2, 3, 1).flatten()) == Set.of<u32>([2, 3, 5])
+  })
+}
+
+fn still(width: Int, take inks: List<Ink>) -> Sketch {
+  Sketch { width, delays: [10], frames: [inks] }
+}
+
+// Adds some rectangles and masks to a command, and returns which pixels they mark.
+fn add_random_marks(edit command: Text, width: Int, height: Int, edit rng: Rng) -> List<Bool> {
+  var is_marked = List.filled(width * height, false)
+  for _ in 0..rng.below(3) {
+    (left, top) = (rng.below(width), rng.below(height))
+    (right, bottom) = (left + 1 + rng.below(width - left), top + 1 + rng.below(height - top))
+    command.add(" --protect {left},{top},{right - left},{bottom - top}")
+    for y in top..bottom { is_marked[y * width + left..y * width + right].fill(true) }
+  }
+
+  for n in 0..rng.below(3) {
+    blank: Ink = if rng.below(2) == 0 { clear } else { 0 }
+    var frames = List.filled(2, List.filled(width * height, blank))
+    for _ in 0..rng.below(3) {
+      pixel = rng.below(width * height)
+      frames[rng.below(2)][pixel] = 0xFFFFFF
+      is_marked[pixel] = true
+    }
+
+    write_file("mask{n}.gif", Sketch { width, delays: [10, 10], frames }.gif())
+    command.add(" --mask mask{n}.gif")
+  }
+
+  is_marked
+}
+
+test "random loops, placed and protected, play as they were drawn" (seed: u32) with scenarios {
+  var rng = random.new(seed)
+  drawn = random_sketches(edit rng)
+  (width, height) = plain_size(drawn)
+  original = drawn_histories(drawn)
+  with_tool(() => {
+    var command = "compile -o c"
+    for n, sketch in drawn {
+      write_file("{n}.gif", sketch.gif())
+      command.add(" {n}.gif --at {sketch.left},{sketch.top}")
+    }
+
+    is_marked = add_random_marks(edit command, width, height, edit rng)
+    marked = List.filled_by(original.size, pixel => pixel).filter(pixel => is_marked[pixel])
+    least = plain_needs(marked.map(pixel => original[pixel]))
+    if least.entries > 1 {
+      expect run_command("{command} --colors {least.entries - 1}")
+        == message(1, "the protected areas alone need {least}")
+      expect read_file_bytes("c") is none
+    }
+
+    entries = max(least.entries, 1)
+    expect run_command("{command} --colors {entries} --writes {least.writes}").exit_code == 0
+    played = played_histories("c", width, height, original[0].size)
+    expect marked.all(pixel => played[pixel] == original[pixel])
+    expect plain_needs(played).entries <= entries and plain_needs(played).writes <= least.writes
+
+    all = plain_needs(original)
+    expect run_command("{command} --colors {all.entries} --writes {all.writes}").exit_code == 0
+    expect played_histories("c", width, height, original[0].size) == original
   })
 }
 
@@ -111,6 +213,10 @@ test "an output never replaces an input" with scenarios {
     expect run_command("compile wave.gif -o ./wave.gif")
       == message(2, "writing ./wave.gif would replace wave.gif")
     expect run_command("compile wave.gif --mask lamp.gif -o lamp.gif")
+      == message(2, "writing lamp.gif would replace lamp.gif")
+    expect run_command("compile wave.gif lamp.gif -o lamp.gif")
+      == message(2, "writing lamp.gif would replace lamp.gif")
+    expect run_command("compile wave.gif --mask wave.gif --mask lamp.gif -o lamp.gif")
       == message(2, "writing lamp.gif would replace lamp.gif")
     expect run_command("compile wave.gif -o c").exit_code == 0
     expect run_command("play c -o c") == message(2, "writing c would replace c")

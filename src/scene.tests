@@ -1,5 +1,7 @@
 import random
-import ./sketches { Sketch, drawn_at, random_loop_time, random_sketches, row, scene_of }
+import ./sketches {
+  Sketch, drawn_at, plain_frame_time, random_loop_time, random_sketches, row, scene_of,
+}
 
 test "a scene shows what was drawn, at every moment" (seed: u32) {
   var rng = random.new(seed)
@@ -19,10 +21,7 @@ test "a scene shows what was drawn, at every moment" (seed: u32) {
 test "a frame is the longest time that divides the moving loops' delays" (seed: u32) {
   var rng = random.new(seed)
   drawn = random_sketches(edit rng)
-  delays = drawn.filter(each => each.frames.size > 1).flat_map(each => each.delays)
-  var longest = delays.min() else 10
-  while delays.any(delay => delay % longest != 0) { longest -= 1 }
-  expect scene_of(drawn).frame_time == longest
+  expect scene_of(drawn).frame_time == plain_frame_time(drawn)
 }
 
 test "uneven delays become frames of one length" {

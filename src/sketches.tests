@@ -1,6 +1,7 @@
 // Small random loops for tests, and a plain model of how they look when they're shown together.
 import random { Rng }
 import ./canvas { Ink, clear }
+import ./compiler { Needs }
 import ./gif_writer
 import ./layer { Layer }
 import ./scene { Placed, Scene }
@@ -87,6 +88,46 @@ pub fn drawn_at(sketches: [Sketch], x: Int, y: Int, time: Int) -> u32 {
   }
 
   color
+}
+
+// The width and height of the picture that holds them all.
+pub fn plain_size(sketches: [Sketch]) -> (Int, Int) {
+  var width = 0, height = 0
+  for sketch in sketches {
+    width = max(width, sketch.left + sketch.width)
+    height = max(height, sketch.top + sketch.height())
+  }
+
+  (width, height)
+}
+
+pub fn plain_frame_time(sketches: [Sketch]) -> Int {
+  delays = sketches.filter(each => each.frames.size > 1).flat_map(each => each.delays)
+  var longest = delays.min() else 10
+  while delays.any(delay => delay % longest != 0) { longest -= 1 }
+  longest
+}
+
+// Each pixel's colors in random sketches, until they've all come back to their first frame.
+pub fn drawn_histories(sketches: [Sketch]) -> List<List<u32>> {
+  (width, height) = plain_size(sketches)
+  frame_time = plain_frame_time(sketches)
+  List.filled_by(width * height, pixel => {
+    List.filled_by(random_loop_time / frame_time + 1, frame => {
+      drawn_at(sketches, pixel % width, pixel / width, frame * frame_time)
+    })
+  })
+}
+
+pub fn plain_needs(pixels: [List<u32>]) -> Needs {
+  if pixels.is_empty() { return Needs { entries: 0, writes: 0 } }
+  histories = Set.of(pixels)
+  var writes = 0
+  for frame in 1..pixels[0].size {
+    writes = max(writes, histories.count(colors => colors[frame] != colors[frame - 1]))
+  }
+
+  Needs { entries: histories.size, writes }
 }
 
 pub fn scene_of(sketches: [Sketch]) -> Scene {
