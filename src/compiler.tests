@@ -1,24 +1,6 @@
 import random
 import ./canvas { Ink }
-import ./console { Machine }
-import ./program { Color }
-import ./rom
-import ./sketches { drawn_histories, plain_needs, random_loop_time, random_sketches, row, scene_of }
-
-// Each pixel's colors, from the console.
-fn played_histories(cartridge: Cartridge) -> List<List<u32>> {
-  var machine = Machine(rom.decode(rom.encode(cartridge)))
-  var screen: List<Color> = List.filled(cartridge.picture.size, 0)
-  var histories = List.filled(screen.size, List<u32>())
-  for _ in 0..=random_loop_time / cartridge.frame_time {
-    machine.sweep(edit screen)
-    for pixel, color in screen { histories[pixel].push(color) }
-    machine.blank()
-  }
-
-  expect machine.late_writes == 0
-  histories
-}
+import ./sketches { drawn_histories, plain_needs, played_histories, random_sketches, row, scene_of }
 
 test "a scene that only just fits plays exactly" (seed: u32) {
   var rng = random.new(seed)

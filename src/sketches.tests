@@ -1,9 +1,13 @@
 // Small random loops for tests, and a plain model of how they look when they're shown together.
 import random { Rng }
 import ./canvas { Ink, clear }
+import ./cartridge { Cartridge }
 import ./compiler { Needs }
+import ./console { Machine }
 import ./gif_writer
 import ./layer { Layer }
+import ./program { Color }
+import ./rom
 import ./scene { Placed, Scene }
 
 pub data Sketch {
@@ -117,6 +121,21 @@ pub fn drawn_histories(sketches: [Sketch]) -> List<List<u32>> {
       drawn_at(sketches, pixel % width, pixel / width, frame * frame_time)
     })
   })
+}
+
+// Each pixel's colors, from the console.
+pub fn played_histories(cartridge: Cartridge) -> List<List<u32>> {
+  var machine = Machine(rom.decode(rom.encode(cartridge)))
+  var screen: List<Color> = List.filled(cartridge.picture.size, 0)
+  var histories = List.filled(screen.size, List<u32>())
+  for _ in 0..=random_loop_time / cartridge.frame_time {
+    machine.sweep(edit screen)
+    for pixel, color in screen { histories[pixel].push(color) }
+    machine.blank()
+  }
+
+  expect machine.late_writes == 0
+  histories
 }
 
 pub fn plain_needs(pixels: [List<u32>]) -> Needs {
