@@ -24,6 +24,20 @@ pub fn Area.width(self) -> Size { @right - @left }
 pub fn Area.height(self) -> Size { @bottom - @top }
 pub fn Area.is_empty(self) -> Bool { @left == @right or @top == @bottom }
 
+pub fn Area.is_within(self, width: Size, height: Size) -> Bool {
+  @right <= width and @bottom <= height
+}
+
+// Pixels are numbered row by row, on a canvas of this width.
+pub spec fn Area.covers(self, pixel: Int, width: Int) -> Bool {
+  width > 0 and @top <= pixel / width < @bottom and @left <= pixel % width < @right
+}
+
+pub spec fn differ_only_in(area: Area, width: Int, before: [Ink], after: [Ink]) -> Bool {
+  before.size == after.size
+    and every pixel in 0..after.size { area.covers(pixel, width) or after[pixel] == before[pixel] }
+}
+
 // The smallest area that covers both.
 pub fn Area.joined(self, other: Area) -> Area {
   if @is_empty() { return other }

@@ -1,6 +1,6 @@
 // Reads an animated GIF a frame at a time, as a browser would show it.
 import cursor { Cursor }
-import ./canvas { Area, Ink, clear, nowhere }
+import ./canvas { Area, Ink, clear, differ_only_in, nowhere }
 import ./cartridge { FrameTime, Side, max_side }
 import ./lzw
 
@@ -33,8 +33,17 @@ pub type Reader {
   disposed: Area = nowhere,
   backdrop: List<Ink> = [],
 }
+  claim @canvas.size == @width * @height
+  claim @disposed.is_within(@width, @height)
+  claim @backdrop.size == @disposed.width() * @disposed.height()
 
 pub fn Reader.new(file: [u8]) -> Reader fails BadGif {
+  claim never panics
+  claim terminates
+  claim if succeeds {
+    every ink in result.canvas { ink == clear }
+  }
+
   if not file.starts_with("GIF87a") and not file.starts_with("GIF89a") { fail :not_a_gif }
   var input = cursor.new(file[6..])
   header = read_bytes(edit input, 7)
@@ -46,6 +55,16 @@ pub fn Reader.new(file: [u8]) -> Reader fails BadGif {
 
 // Draws the next frame on the canvas, or returns none after the last.
 pub fn Reader.next_frame(edit self) -> Frame? fails BadGif {
+  claim never panics
+  claim terminates
+  claim @width == old @width and @height == old @height
+
+  // Those who look only at the area that changed miss nothing.
+  claim if succeeds and result is some(frame) {
+    frame.changed.is_within(@width, @height)
+      and differ_only_in(frame.changed, @width, old @canvas, @canvas)
+  }
+
   var control = Control {}
   loop {
     match read_bytes(edit @input, 1)[0] {
@@ -74,6 +93,12 @@ fn parse_control(contents: [u8]) -> Control fails BadGif {
 
 // Returns the area that may have changed.
 fn Reader.draw_image(edit self, control: Control) -> Area fails BadGif {
+  claim @width == old @width and @height == old @height
+  claim @input.remaining() <= old @input.remaining()
+  claim if succeeds {
+    result.is_within(@width, @height) and differ_only_in(result, @width, old @canvas, @canvas)
+  }
+
   header = read_bytes(edit @input, 9)
   image =
     Area.of(header.load_le16(0), header.load_le16(2), header.load_le16(4), header.load_le16(6))
@@ -104,6 +129,8 @@ fn Reader.draw_image(edit self, control: Control) -> Area fails BadGif {
 }
 
 fn Reader.dispose(edit self) {
+  claim differ_only_in(@disposed, @width, old @canvas, @canvas)
+
   width = @disposed.width()
   for row in 0..@disposed.height() {
     start = (@disposed.top + row) * @width + @disposed.left
@@ -112,6 +139,8 @@ fn Reader.dispose(edit self) {
 }
 
 fn Reader.plan_disposal(edit self, area: Area, disposal: u8) {
+  require area.is_within(@width, @height)
+
   @backdrop.clear()
   @disposed = if disposal == dispose_to_clear or disposal == dispose_to_previous {
     area
@@ -129,6 +158,8 @@ fn Reader.plan_disposal(edit self, area: Area, disposal: u8) {
 
 // The image's rows, in the order that they're stored.
 fn row_order(height: Size, is_interlaced: Bool) -> List<Int> {
+  claim result.size == height and every row in result { row >= 0 }
+
   if not is_interlaced { return List.filled_by(height, row => row) }
 
   var rows = List<Int>()
