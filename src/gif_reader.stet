@@ -81,6 +81,28 @@ pub fn Reader.next_frame(edit self) -> Frame? fails BadGif {
   }
 }
 
+// A frame, whole.
+pub spec data Picture { delay: Int, inks: [Ink] }
+
+// The frames that `next_frame` goes on to draw, up to the end of the file or its first fault.
+pub spec fn Reader.remaining(self) -> [Picture] {
+  decreases @input.remaining()
+
+  (next, delay) = @advanced() else return []
+  [Picture { delay, inks: next.canvas }] + next.remaining()
+}
+
+// A proof can't make a call that edits, so it makes this one.
+fn Reader.advanced(self) -> (Reader, FrameTime)? {
+  claim never panics
+  claim terminates
+  claim if result is some((next, _)) { next.input.remaining() < @input.remaining() }
+
+  var next = copy self
+  frame = try (next.next_frame() catch _ { none })
+  (next, frame.delay)
+}
+
 fn parse_control(contents: [u8]) -> Control fails BadGif {
   [flags, _, _, transparent] = contents else fail :damaged
   delay = contents.load_le16(1)

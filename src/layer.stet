@@ -3,10 +3,12 @@
 // The frames are never held together. All pixels begin in one group, and each frame splits the
 // groups: pixels that were together, and change to the same ink, stay together. A hash table finds
 // them, and a pixel that doesn't change costs only a comparison.
+part proofs/layer
+
 import parallel
-import ./canvas { Area, Ink, clear }
+import ./canvas { Area, Ink, clear, differ_only_in }
 import ./cartridge { FrameTime, Side }
-import ./gif_reader
+import ./gif_reader { Picture }
 
 pub data Layer {
   width: Side,
@@ -16,6 +18,19 @@ pub data Layer {
   history_of: List<u32>,       // for each pixel
 }
 
+// It has these frames: their delays, and each pixel's ink in each.
+pub spec fn Layer.has_frames(self, frames: [Picture]) -> Bool {
+  @delays.size == frames.size
+    and (every n in 0..frames.size { @delays[n] == frames[n].delay })
+    and every pixel, id in @history_of {
+      id < @histories.size and is_history(@histories[id], frames, pixel)
+    }
+}
+
+spec fn is_history(inks: [Ink], frames: [Picture], pixel: Int) -> Bool {
+  inks.size == frames.size and every n in 0..frames.size { frames[n].inks.get(pixel) == inks[n] }
+}
+
 // The pixels that left the group `parent` in one frame, by changing to one ink.
 data Group { parent: u32, frame: u32, ink: Ink }
 
@@ -23,20 +38,59 @@ data Group { parent: u32, frame: u32, ink: Ink }
 const root = 0
 
 type Grouping { width: Side, groups: List<Group>, group_of: List<u32>, inks: List<Ink> }
+  claim is_tree(@groups)
+  claim @inks.size == @group_of.size
+  claim every pixel, id in @group_of { id < @groups.size and @groups[id].ink == @inks[pixel] }
 
 pub fn Layer.from_gif(file: [u8]) -> Layer {
+  // Grouping loses nothing: each pixel's history is just what the reader draws there.
+  claim if succeeds {
+    gif_reader.Reader(file) returns start
+      and result.width == start.width
+      and result.height == start.height
+      and result.history_of.size == start.canvas.size
+      and result.has_frames(start.remaining())
+  }
+
   var reader = gif_reader.Reader(file), delays = List<FrameTime>()
   var grouping = Grouping(reader.width, reader.height)
+  spec start = reader
+  spec frames = reader.remaining()
   while reader.next_frame() is some(frame) {
+    invariant reader.width == start.width and reader.height == start.height
+    invariant grouping.width == reader.width and grouping.inks == reader.canvas
+    invariant delays.size <= frames.size and reader.remaining() == frames[delays.size..]
+    invariant every n in 0..delays.size { delays[n] == frames[n].delay }
+    invariant every group in grouping.groups { group.frame <= delays.size }
+    invariant every pixel, id in grouping.group_of {
+      every n in 0..delays.size { frames[n].inks.get(pixel) == ink_of(grouping.groups, id, n) }
+    }
+
     grouping.split(u32(delays.size), reader.canvas, frame.changed)
     delays.push(frame.delay)
   }
 
   // Number the groups that still have pixels.
-  var kept = Map<u32, Bool>()
-  history_of = grouping.group_of.map(group => u32(kept.position_or_insert(group, true)))
-  histories = parallel.map(kept.keys(), group => grouping.history(group, delays.size))
+  (kept, history_of) = renumbered(grouping.group_of)
+  histories = parallel.map(kept, group => grouping.history(group, delays.size))
   Layer { width: reader.width, height: reader.height, delays, histories, history_of }
+}
+
+// Returns the different groups, and for each pixel, the position of its own among those.
+fn renumbered(group_of: [u32]) -> (List<u32>, List<u32>) {
+  claim result.1.size == group_of.size
+  claim every pixel, id in result.1 { result.0.get(id) == group_of[pixel] }
+
+  var kept = Map<u32, Bool>(), positions = List.filled(group_of.size, u32(0))
+  for pixel, group in group_of {
+    invariant every done in 0..pixel {
+      positions[done] < kept.size and kept.key_at(positions[done]) == group_of[done]
+    }
+
+    positions[pixel] = u32(kept.position_or_insert(group, true))
+  }
+
+  (kept.keys(), positions)
 }
 
 fn Grouping.new(width: Side, height: Side) -> Grouping {
@@ -49,9 +103,31 @@ fn Grouping.new(width: Side, height: Side) -> Grouping {
 }
 
 fn Grouping.split(edit self, frame: u32, canvas: [Ink], changed: Area) {
+  proved require changed.right <= @width and differ_only_in(changed, @width, @inks, canvas)
+  proved require every group in @groups { group.frame <= frame }
+  claim @width == old @width and @inks == canvas
+  claim every group in @groups { group.frame <= frame }
+  claim every pixel, id in @group_of {
+    every n in 0..frame {
+      ink_of(@groups, id, n) == ink_of(old @groups, (old @group_of)[pixel], n)
+    }
+  }
+
   var new_groups = Map<(u32, Ink), u32>()
   for y in changed.top..changed.bottom {
+    invariant is_splitting(old self, @groups, @group_of, @inks, frame)
+    invariant are_children(new_groups, @groups, frame)
+    invariant is_redrawn_to(y * @width, @inks, old @inks, canvas)
+    invariant every later in y * @width..@group_of.size {
+      @group_of[later] == (old @group_of)[later]
+    }
+
     for pixel in y * @width + changed.left..y * @width + changed.right {
+      invariant is_splitting(old self, @groups, @group_of, @inks, frame)
+      invariant are_children(new_groups, @groups, frame)
+      invariant is_redrawn_to(pixel, @inks, old @inks, canvas)
+      invariant every later in pixel..@group_of.size { @group_of[later] == (old @group_of)[later] }
+
       ink = canvas[pixel]
       if ink == @inks[pixel] { continue }
 
@@ -62,12 +138,28 @@ fn Grouping.split(edit self, frame: u32, canvas: [Ink], changed: Area) {
       @inks[pixel] = ink
     }
   }
+
+  prove every id in 0..old @groups.size {
+    every n in 0..frame { ink_of(@groups, id, n) == ink_of(old @groups, id, n) }
+  } by {
+    new_groups_leave_the_old(old @groups, @groups, id, n)
+  }
 }
 
 // Follows a group's splits back to the first frame.
 fn Grouping.history(self, last: u32, frame_count: Size) -> List<Ink> {
+  claim result.size == frame_count
+  claim every n in 0..frame_count { result[n] == ink_of(@groups, last, n) }
+
   var history = List.filled(frame_count, Ink(clear)), end = frame_count, at = last
   while at != root {
+    invariant 0 <= end <= frame_count and history.size == frame_count
+    invariant every n in 0..end {
+      history[n] == clear and ink_of(@groups, at, n) == ink_of(@groups, last, n)
+    }
+
+    invariant every n in end..frame_count { history[n] == ink_of(@groups, last, n) }
+
     group = @groups[at]
     history[group.frame..end].fill(group.ink)
     (end, at) = (group.frame, group.parent)
