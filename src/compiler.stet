@@ -1,9 +1,11 @@
 // Compiles a scene to a cartridge.
 import ./cartridge { Cartridge, WriteBudget }
 import ./linker
-import ./load { Load }
+import ./load
 import ./merging { Use }
-import ./program { Program, Schedule, always_shows, max_entries }
+import ./program {
+  Frame, Program, Schedule, always_shows, differences, keeps_to_budget, scheduled, max_entries,
+}
 import ./scene { Scene }
 import ./thinning
 
@@ -20,7 +22,7 @@ pub Needs is Shown {
 }
 
 pub fn Needs.of(histories: [Schedule]) -> Needs {
-  Needs { entries: histories.size, writes: Load.of(histories).peak() }
+  Needs { entries: histories.size, writes: load.peak_of(histories) }
 }
 
 pub fn Needs.fit(self, limits: Limits) -> Bool {
@@ -64,12 +66,15 @@ pub fn compile(scene: Scene, is_protected: [Bool], limits: Limits) -> Compiled {
   claim if succeeds { result.cartridge.program.taps.size <= limits.entries }
   claim if succeeds { result.cartridge.write_budget == limits.writes }
 
+  // So the console never has a late write with it, by a claim of Machine's.
+  claim if succeeds { keeps_to_budget(result.cartridge.program, limits.writes) }
+
   needs = Needs.of(scene.histories)
   uses = uses_of(scene, is_protected)
   (program, entry_of) = plan(scene.histories, uses, limits)
   is_exact =
     List.filled_by(scene.histories.size, id => program.shows(entry_of[id], scene.histories[id]))
-  peak_writes = Load.of(List.filled_by(program.taps.size, entry => program.colors_of(entry))).peak()
+  peak_writes = peak_writes_of(program)
 
   if program.taps.size > limits.entries or peak_writes > limits.writes {
     panic("the program is over its limits")
@@ -90,6 +95,32 @@ pub fn compile(scene: Scene, is_protected: [Bool], limits: Limits) -> Compiled {
   }
 
   Compiled { cartridge, needs, peak_writes, uses, entry_of, is_exact }
+}
+
+fn peak_writes_of(program: Program) -> Int {
+  claim if succeeds { keeps_to_budget(program, result) }
+
+  tracks = program.tracks()
+  peak = load.peak_of(tracks)
+  prove every frame: Frame {
+    differences(scheduled(program, frame.number), scheduled(program, frame.number + 1)) <= peak
+  } by {
+    writes_are_changes(program, tracks, frame, Frame { number: frame.number + 1 })
+  }
+
+  peak
+}
+
+proof fn writes_are_changes(program: Program, tracks: [Schedule], frame: Frame, next: Frame) {
+  require next.number == frame.number + 1, tracks.size == program.taps.size
+  require every entry, colors in tracks { always_shows(program, entry, colors) }
+  claim differences(scheduled(program, frame.number), scheduled(program, next.number))
+    == load.writes_in(tracks, next.number)
+
+  prove every entry, colors in tracks {
+    load.changes_in(colors, next.number)
+      == (scheduled(program, frame.number)[entry] != scheduled(program, next.number)[entry])
+  }
 }
 
 // A history is protected if any of its pixels is.

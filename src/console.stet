@@ -1,7 +1,9 @@
 // The simulated console. Its beam sweeps the picture and looks each pixel up in the palette. In the
 // blank between two sweeps the counters turn, and there's time for a few writes to the palette.
 import ./cartridge { Cartridge }
-import ./program { Color, Program, scheduled }
+import ./program {
+  Color, Frame, Program, differences, differences_below, keeps_to_budget, scheduled,
+}
 
 pub type Machine {
   pub readonly cartridge: Cartridge,
@@ -19,15 +21,18 @@ pub type Machine {
   // Unless a write has come late, every entry has the color that its schedule gives.
   claim if @late_writes == 0 { @palette == scheduled(@cartridge.program, @frame) }
 
+  // A program that keeps to its budget never has a late write.
+  claim if keeps_to_budget(@cartridge.program, @cartridge.write_budget) { @late_writes == 0 }
+
 spec fn are_at_frame(counters: [Size], program: Program, frame: Size) -> Bool {
   counters.size == program.schedules.size
     and every n in 0..counters.size { counters[n] == frame % program.schedules[n].size }
 }
 
-spec fn differences(a: [Color], b: [Color]) -> Int { differences_below(a.size, a, b) }
-
-spec fn differences_below(end: Int, a: [Color], b: [Color]) -> Int {
-  range_list(0, end).count(entry => a.get(entry) != b.get(entry))
+proof fn blank_is_in_budget(program: Program, budget: Int, frame: Frame) {
+  claim if keeps_to_budget(program, budget) {
+    differences(scheduled(program, frame.number), scheduled(program, frame.number + 1)) <= budget
+  }
 }
 
 // The screen is dark at power-on, so there's time to load the whole palette.
@@ -58,6 +63,7 @@ pub fn Machine.blank(edit self) {
     0,
   )
 
+  proof blank_is_in_budget(@cartridge.program, @cartridge.write_budget, Frame { number: @frame })
   turn(edit @counters, @cartridge.program)
   @frame += 1
   wanted = tapped_colors(@cartridge.program, @counters)

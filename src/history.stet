@@ -1,4 +1,5 @@
 // A history is the colors that a pixel goes through, one for each frame, repeating forever.
+import ./divisors { divides }
 
 // The shortest start of a history that gives all of it when it's repeated.
 pub fn shortest_loop<T: Equal + Copy>(history: [T]) -> [T] {
@@ -47,6 +48,7 @@ pub fn started_at<T: Copy>(history: [T], start: Size) -> List<T> {
 // How long two loops take to line up again, or none if that's too long for an Int.
 pub fn common_period(a: Int, b: Int) -> Int? {
   require a > 0, b > 0
+  claim if result is some(period) { period > 0 and divides(a, period) and divides(b, period) }
 
   (a / a.gcd(b)).checked_mul(b)
 }

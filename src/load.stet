@@ -1,6 +1,9 @@
 // Counts the palette writes that schedules need. An entry is written whenever its color changes.
+part proofs/load
+
+import ./divisors { divides, divides_product, divides_through, remainder_of_remainder }
 import ./history { common_period }
-import ./program { Schedule }
+import ./program { Frame, Schedule }
 
 // The most frames that we'll look through for the busiest one.
 const max_search = 1 << 27
@@ -8,23 +11,92 @@ const max_search = 1 << 27
 // Many loops of unrelated lengths overlap one another, so that search would be too long.
 pub data Tangled {}
 
+// Its color isn't the one that it had in the frame before. Frame 0 follows the loop's last.
+pub spec fn changes_in(schedule: Schedule, frame: Int) -> Bool {
+  frame >= 0
+    and schedule[frame % schedule.size] != schedule[(frame + schedule.size - 1) % schedule.size]
+}
+
+pub spec fn writes_in(schedules: [Schedule], frame: Int) -> Int {
+  schedules.count(schedule => changes_in(schedule, frame))
+}
+
+// However long they play, no more than this many of them change color in one frame.
+pub spec fn keep_to(schedules: [Schedule], budget: Int) -> Bool {
+  every frame: Frame { writes_in(schedules, frame.number) <= budget }
+}
+
+// The most writes that these schedules ever need in one frame.
+pub fn peak_of(schedules: [Schedule]) -> Int {
+  claim if succeeds { keep_to(schedules, result) }
+
+  Load.of(schedules).peak()
+}
+
 // Schedules of one length share a table, which has their writes for each of its frames.
 pub type Load { tables: Map<Int, List<Int>> = Map() }
+  claim every size, writes in @tables { writes.size == size }
+  claim are_counts(@tables.values())
+
+spec fn Load.writes(self, frame: Int) -> Int { total(@tables.values(), frame) }
 
 pub fn Load.of(schedules: [Schedule]) -> Load {
+  claim every frame: Frame {
+    result.writes(frame.number) == writes_in(schedules, frame.number)
+  }
+
   var load = Load {}
-  for schedule in schedules { load.add(schedule) }
+  for n, schedule in schedules {
+    invariant every frame: Frame {
+      load.writes(frame.number) == writes_in(schedules[..n], frame.number)
+    }
+
+    load.add(schedule)
+  }
+
   load
 }
 
 pub fn Load.add(edit self, schedule: Schedule) {
+  claim every frame: Frame {
+    @writes(frame.number)
+      == (old self).writes(frame.number) + Int(changes_in(schedule, frame.number))
+  }
+
   edit writes = @tables.get_or_insert_by(schedule.size, () => List.filled(schedule.size, 0))
+  count_changes(edit writes, schedule)
+}
+
+fn count_changes(edit writes: [Int], schedule: Schedule) {
+  require writes.size == schedule.size
+  claim every n in 0..writes.size { writes[n] >= (old writes)[n] }
+  claim every frame: Frame {
+    in_frame(writes, frame.number)
+      == in_frame(old writes, frame.number) + Int(changes_in(schedule, frame.number))
+  }
+
   writes[0] += Int(schedule[0] != schedule[schedule.size - 1])
-  for frame in 1..schedule.size { writes[frame] += Int(schedule[frame] != schedule[frame - 1]) }
+  for frame in 1..schedule.size {
+    invariant every n in 0..writes.size {
+      writes[n] == (old writes)[n] + Int(n < frame and changes_in(schedule, n))
+    }
+
+    writes[frame] += Int(schedule[frame] != schedule[frame - 1])
+  }
+
+  prove every frame: Frame {
+    changes_in(schedule, frame.number) == changes_in(schedule, frame.number % schedule.size)
+  }
 }
 
 // The most writes that any frame ever needs.
-pub fn Load.peak(self) -> Int { @peaks(1)[0] }
+pub fn Load.peak(self) -> Int {
+  claim if succeeds {
+    every frame: Frame { @writes(frame.number) <= result }
+  }
+
+  @peaks(1)[0]
+}
 
 // For each frame of a loop of this period, the most writes that are ever needed in it.
 //
@@ -33,17 +105,44 @@ pub fn Load.peak(self) -> Int { @peaks(1)[0] }
 // tables that depend on it are replaced by one that has their worst case.
 pub fn Load.peaks(self, period: Int) -> List<Int> fails Tangled {
   require period > 0
+  claim if succeeds { result.size == period }
+  claim if succeeds {
+    every frame: Frame { @writes(frame.number) <= result[frame.number % period] }
+  }
 
   var tables = @tables.values()
   while cheapest_step(tables.map(writes => writes.size), period) is some((span, prime)) {
-    var kept = span
-    while depends_on(kept, prime, period) { kept /= prime }
-    worst = worst_case(tables.filter(writes => depends_on(writes.size, prime, period)), span, kept)
-    tables.retain(writes => not depends_on(writes.size, prime, period))
-    tables.push(worst)
+    invariant are_counts(tables)
+    invariant every frame: Frame { @writes(frame.number) <= total(tables, frame.number) }
+
+    eliminate(edit tables, span, prime, period)
   }
 
   worst_case(tables, period, period)
+}
+
+// Replaces the tables that depend on a prime, which line up after `span` frames.
+fn eliminate(edit tables: List<List<Int>>, span: Int, prime: Int, period: Int) {
+  proved require span > 0 and prime > 1 and period > 0 and are_counts(tables)
+  proved require every writes in tables {
+    if depends_on(writes.size, prime, period) { divides(writes.size, span) }
+  }
+
+  claim are_counts(tables)
+  claim every frame: Frame {
+    total(old tables, frame.number) <= total(tables, frame.number)
+  }
+
+  var kept = span
+  while depends_on(kept, prime, period) {
+    invariant divides(kept, span)
+
+    kept /= prime
+  }
+
+  worst = worst_case(tables.filter(writes => depends_on(writes.size, prime, period)), span, kept)
+  tables.retain(writes => not depends_on(writes.size, prime, period))
+  tables.push(worst)
 }
 
 // Whether a table's size has this prime more often than the period does.
@@ -51,34 +150,84 @@ fn depends_on(size: Int, prime: Int, period: Int) -> Bool { size / size.gcd(peri
 
 // Finds the prime whose tables line up soonest, and returns after how many frames, and the prime.
 fn cheapest_step(sizes: [Int], period: Int) -> (Int, Int)? fails Tangled {
+  proved require period > 0 and every size in sizes { size > 0 }
+  claim if succeeds and result is none {
+    every size in sizes { divides(size, period) }
+  }
+
+  claim if succeeds and result is some((span, prime)) {
+    span > 0 and prime > 1 and every size in sizes {
+      if depends_on(size, prime, period) { divides(size, span) }
+    }
+  }
+
   primes = Set.of(sizes.flat_map(size => prime_factors(size / size.gcd(period))))
   if primes.is_empty() { return none }
 
   steps = primes.filter_map(prime => {
-    var span = 1
-    for size in sizes {
-      if depends_on(size, prime, period) { span = try common_period(span, size) }
-    }
-
+    span = try span_of(sizes, prime, period)
     if span <= max_search { (span, prime) } else { none }
   })
 
   some(steps.min() else fail Tangled {})
 }
 
+// After how many frames the tables that depend on a prime line up, or none if it's too many to
+// count.
+fn span_of(sizes: [Int], prime: Int, period: Int) -> Int? {
+  claim if result is some(span) {
+    span > 0 and every size in sizes {
+      if depends_on(size, prime, period) { divides(size, span) }
+    }
+  }
+
+  var span = 1
+  for n, size in sizes {
+    invariant span > 0 and every done in sizes[..n] {
+      if depends_on(done, prime, period) { divides(done, span) }
+    }
+
+    if not depends_on(size, prime, period) { continue }
+    longer = try common_period(span, size)
+    prove every done in sizes[..n] {
+      if divides(done, span) { divides(done, longer) }
+    } by {
+      divides_through(done, span, longer)
+    }
+
+    span = longer
+  }
+
+  span
+}
+
 // Adds the tables up over `span` frames, and keeps the highest total for each remainder by
 // `period`.
 fn worst_case(tables: [List<Int>], span: Int, period: Int) -> List<Int> {
+  proved require span > 0 and divides(period, span) and all_divide(tables, span)
+  claim result.size == period and every count in result { count >= 0 }
+  claim every frame: Frame { total(tables, frame.number) <= result[frame.number % period] }
+
   var worst = List.filled(period, 0)
   for frame in 0..span {
+    invariant every done in 0..frame { total(tables, done) <= worst[done % period] }
+
     edit highest = worst[frame % period]
     highest = max(highest, tables.sum(writes => writes[frame % writes.size]))
+  }
+
+  prove every frame: Frame { total(tables, frame.number) <= worst[frame.number % period] } by {
+    totals_repeat_after(tables, span, frame.number)
+    remainder_of_remainder(frame.number, span, period)
   }
 
   worst
 }
 
 fn prime_factors(number: Int) -> List<Int> {
+  claim every prime in result { prime > 1 }
+  claim if number > 1 { not result.is_empty() }
+
   var primes = List<Int>(), rest = number, factor = 2
   while factor * factor <= rest {
     if rest % factor == 0 {

@@ -30,10 +30,22 @@ pub fn Program.period(self) -> Int? {
 // An entry's colors, for one turn of its ring.
 pub fn Program.colors_of(self, entry: Size) -> Schedule {
   require entry < @taps.size
+  claim always_shows(self, entry, result)
 
   ring = @schedules[@taps[entry].counter]
   started_at(ring, @taps[entry].offset % ring.size)
 }
+
+// Each entry's colors.
+pub fn Program.tracks(self) -> List<Schedule> {
+  claim result.size == @taps.size
+  claim every entry, colors in result { always_shows(self, entry, colors) }
+
+  List.filled_by(@taps.size, entry => @colors_of(entry))
+}
+
+// Frames are counted from power-on with no limit, since loops may not meet for over 2^64 of them.
+pub spec data Frame { number: Int } where number >= 0
 
 // The palette that a program asks for in a frame, counted from power-on.
 pub spec fn scheduled(program: Program, frame: Int) -> [Color] {
@@ -43,10 +55,23 @@ pub spec fn scheduled(program: Program, frame: Int) -> [Color] {
   })
 }
 
+pub spec fn differences(a: [Color], b: [Color]) -> Int { differences_below(a.size, a, b) }
+
+pub spec fn differences_below(end: Int, a: [Color], b: [Color]) -> Int {
+  range_list(0, end).count(entry => a.get(entry) != b.get(entry))
+}
+
+// However long it plays, no more than this many entries change between two frames.
+pub spec fn keeps_to_budget(program: Program, budget: Int) -> Bool {
+  every frame: Frame {
+    differences(scheduled(program, frame.number), scheduled(program, frame.number + 1)) <= budget
+  }
+}
+
 // In every frame from power-on, the program gives this entry the color that this history has.
 pub spec fn always_shows(program: Program, entry: Int, history: Schedule) -> Bool {
-  0 <= entry < program.taps.size and every frame: Size {
-    scheduled(program, frame)[entry] == history[frame % history.size]
+  0 <= entry < program.taps.size and every frame: Frame {
+    scheduled(program, frame.number)[entry] == history[frame.number % history.size]
   }
 }
 

@@ -74,8 +74,7 @@ fn line(name: Str, pixels: Str, error: Str, bounds: Str, fate: Str) -> Text {
 
 // The most visible come first.
 fn approximations(scene: Scene, compiled: Compiled) -> List<Approximation> {
-  program = compiled.cartridge.program
-  entries = List.filled_by(program.taps.size, entry => program.colors_of(entry))
+  entries = compiled.cartridge.program.tracks()
   var found = List<Approximation>()
   for id, colors in scene.histories {
     if compiled.is_exact[id] { continue }
