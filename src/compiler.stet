@@ -21,7 +21,20 @@ pub Needs is Shown {
   }
 }
 
+// They're just enough: no fewer would do.
+pub spec fn Needs.are_needed_by(self, histories: [Schedule]) -> Bool {
+  @entries == histories.size
+    and every budget: Int { load.keep_to(histories, budget) == (@writes <= budget) }
+}
+
+// There's an entry for each, and in no frame do more of them change than can be written.
+pub spec fn have_room(histories: [Schedule], limits: Limits) -> Bool {
+  histories.size <= limits.entries and load.keep_to(histories, limits.writes)
+}
+
 pub fn Needs.of(histories: [Schedule]) -> Needs {
+  claim if succeeds { result.are_needed_by(histories) }
+
   Needs { entries: histories.size, writes: load.peak_of(histories) }
 }
 
@@ -57,11 +70,16 @@ pub fn compile(scene: Scene, is_protected: [Bool], limits: Limits) -> Compiled {
 
   claim if succeeds {
     every pixel, id in scene.history_of {
-      if is_protected[pixel] or result.needs.fit(limits) or result.is_exact[id] {
+      if is_protected[pixel] or have_room(scene.histories, limits) or result.is_exact[id] {
         is_faithful(result.cartridge, scene, pixel)
       }
     }
   }
+
+  claim if succeeds { result.needs.are_needed_by(scene.histories) }
+
+  // A scene that fits is never refused for what's protected in it.
+  claim if have_room(scene.histories, limits) { succeeds or fails load.Tangled }
 
   claim if succeeds { result.cartridge.program.taps.size <= limits.entries }
   claim if succeeds { result.cartridge.write_budget == limits.writes }
@@ -136,8 +154,16 @@ fn uses_of(scene: Scene, is_protected: [Bool]) -> List<Use> {
 
 // Returns the program, and the entry that shows each history.
 fn plan(histories: [Schedule], uses: [Use], limits: Limits) -> (Program, List<u8>) {
+  require uses.size == histories.size
+  claim if have_room(histories, limits) { succeeds or fails load.Tangled }
+
   var protected = List<Schedule>()
   for id, use in uses {
+    invariant protected.size <= id
+    invariant every frame: Frame {
+      load.writes_in(protected, frame.number) <= load.writes_in(histories[..id], frame.number)
+    }
+
     if use.is_protected { protected.push(histories[id]) }
   }
 

@@ -38,3 +38,60 @@ pub proof fn remainder_of_remainder(frame: Int, long: Int, short: Int) {
   divides_product(short, long, frame / long)
   same_remainder(short, frame, frame % long)
 }
+
+// A number that isn't prime has a factor that's no more than its square root.
+pub proof fn has_no_small_factor(number: Int, limit: Int) {
+  require limit > 0,
+    limit * limit > number,
+    every factor in 2..limit { not divides(factor, number) }
+  claim number < 2 or is_prime(number)
+
+  prove every factor in 2..number { not divides(factor, number) } by {
+    if factor >= limit and divides(factor, number) {
+      other = number / factor
+      prove number == other * factor and 2 <= other < limit
+      prove divides(other, number)
+    }
+  }
+}
+
+pub spec data Combination { of_a: Int, of_b: Int, value: Int }
+
+// Euclid's algorithm gives a common divisor, as a sum of multiples of the two numbers.
+pub spec fn common_divisor(a: Int, b: Int) -> Combination {
+  require a > 0, b >= 0
+  decreases b
+  claim result.value == a * result.of_a + b * result.of_b
+  claim divides(result.value, a) and divides(result.value, b)
+
+  if b == 0 { return Combination { of_a: 1, of_b: 0, value: a } }
+  next = common_divisor(b, a % b)
+  proof divides_product(next.value, b, a / b)
+  proof divides_sum(next.value, b * (a / b), a % b)
+  Combination { of_a: next.of_b, of_b: next.of_a - a / b * next.of_b, value: next.value }
+}
+
+// How many strides go forward by `distance`, around a loop.
+pub spec fn strides_to(distance: Int, stride: Int, around: Int) -> Int {
+  require stride > 0, around > 0, divides(common_divisor(stride, around).value, distance)
+  claim result >= 0 and divides(around, stride * result - distance)
+
+  common = common_divisor(stride, around)
+  times = distance / common.value
+  strides = common.of_a * times
+  laps = strides.floor_div(around)
+  prove distance == stride * strides + around * common.of_b * times
+  prove stride * (strides - around * laps) - distance
+    == around * (-stride * laps - common.of_b * times)
+  strides - around * laps
+}
+
+// Some multiple of this number is one more than a multiple of the prime.
+pub spec fn one_more_than_multiple(number: Int, prime: Int) -> Int {
+  require number > 0, is_prime(prime), not divides(prime, number)
+  claim result > 0 and divides(number, result) and divides(prime, result - 1)
+
+  prove common_divisor(number, prime).value == 1
+
+  number * strides_to(1, number, prime)
+}

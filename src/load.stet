@@ -1,7 +1,10 @@
 // Counts the palette writes that schedules need. An entry is written whenever its color changes.
 part proofs/load
 
-import ./divisors { divides, divides_product, divides_through, remainder_of_remainder }
+import ./divisors {
+  common_divisor, divides, divides_product, divides_sum, divides_through, has_no_small_factor,
+  is_prime, one_more_than_multiple, remainder_of_remainder, same_remainder, strides_to,
+}
 import ./history { common_period }
 import ./program { Frame, Schedule }
 
@@ -28,7 +31,9 @@ pub spec fn keep_to(schedules: [Schedule], budget: Int) -> Bool {
 
 // The most writes that these schedules ever need in one frame.
 pub fn peak_of(schedules: [Schedule]) -> Int {
-  claim if succeeds { keep_to(schedules, result) }
+  claim if succeeds {
+    every budget: Int { keep_to(schedules, budget) == (result <= budget) }
+  }
 
   Load.of(schedules).peak()
 }
@@ -95,6 +100,12 @@ pub fn Load.peak(self) -> Int {
     every frame: Frame { @writes(frame.number) <= result }
   }
 
+  claim if succeeds {
+    every budget: Int {
+      if stay_within(@tables.values(), budget) { result <= budget }
+    }
+  }
+
   @peaks(1)[0]
 }
 
@@ -110,10 +121,22 @@ pub fn Load.peaks(self, period: Int) -> List<Int> fails Tangled {
     every frame: Frame { @writes(frame.number) <= result[frame.number % period] }
   }
 
+  // The highest of them is really needed in some frame.
+  claim if succeeds {
+    every budget: Int {
+      if stay_within(@tables.values(), budget) {
+        every count in result { count <= budget }
+      }
+    }
+  }
+
   var tables = @tables.values()
   while cheapest_step(tables.map(writes => writes.size), period) is some((span, prime)) {
     invariant are_counts(tables)
     invariant every frame: Frame { @writes(frame.number) <= total(tables, frame.number) }
+    invariant every budget: Int {
+      if stay_within(@tables.values(), budget) { stay_within(tables, budget) }
+    }
 
     eliminate(edit tables, span, prime, period)
   }
@@ -122,8 +145,8 @@ pub fn Load.peaks(self, period: Int) -> List<Int> fails Tangled {
 }
 
 // Replaces the tables that depend on a prime, which line up after `span` frames.
-fn eliminate(edit tables: List<List<Int>>, span: Int, prime: Int, period: Int) {
-  proved require span > 0 and prime > 1 and period > 0 and are_counts(tables)
+fn eliminate(edit tables: List<List<Int>>, span: Size, prime: Size, period: Size) {
+  proved require span > 0 and is_prime(prime) and period > 0 and are_counts(tables)
   proved require every writes in tables {
     if depends_on(writes.size, prime, period) { divides(writes.size, span) }
   }
@@ -133,15 +156,39 @@ fn eliminate(edit tables: List<List<Int>>, span: Int, prime: Int, period: Int) {
     total(old tables, frame.number) <= total(tables, frame.number)
   }
 
+  claim every budget: Int {
+    if stay_within(old tables, budget) { stay_within(tables, budget) }
+  }
+
+  group = tables.filter(writes => depends_on(writes.size, prime, period))
+  tables.retain(writes => not depends_on(writes.size, prime, period))
+  spec others = tables
+  spec periods = periods_to_repeat(others, prime, period)
+  spec divisor = common_divisor(period * periods, span).value
+
   var kept = span
   while depends_on(kept, prime, period) {
-    invariant divides(kept, span)
+    invariant divides(kept, span) and divides(divisor, kept)
 
+    proof still_divides(divisor, kept, prime, period, periods)
     kept /= prime
   }
 
-  worst = worst_case(tables.filter(writes => depends_on(writes.size, prime, period)), span, kept)
-  tables.retain(writes => not depends_on(writes.size, prime, period))
+  worst = worst_case(group, span, kept)
+  prove every frame: Frame {
+    total(old tables, frame.number) == total(group, frame.number) + total(others, frame.number)
+  }
+
+  prove every budget: Int {
+    every frame: Frame {
+      if stay_within(old tables, budget) {
+        total(others, frame.number) + in_frame(worst, frame.number) <= budget
+      }
+    }
+  } by {
+    worst_case_is_met(group, span, worst, others, period * periods, budget, frame)
+  }
+
   tables.push(worst)
 }
 
@@ -156,7 +203,7 @@ fn cheapest_step(sizes: [Int], period: Int) -> (Int, Int)? fails Tangled {
   }
 
   claim if succeeds and result is some((span, prime)) {
-    span > 0 and prime > 1 and every size in sizes {
+    span > 0 and is_prime(prime) and every size in sizes {
       if depends_on(size, prime, period) { divides(size, span) }
     }
   }
@@ -207,13 +254,28 @@ fn worst_case(tables: [List<Int>], span: Int, period: Int) -> List<Int> {
   proved require span > 0 and divides(period, span) and all_divide(tables, span)
   claim result.size == period and every count in result { count >= 0 }
   claim every frame: Frame { total(tables, frame.number) <= result[frame.number % period] }
+  claim every place, count in result {
+    count == 0 or any frame in 0..span { is_reached(count, tables, period, place, frame) }
+  }
 
   var worst = List.filled(period, 0)
+  spec var busiest = worst
   for frame in 0..span {
     invariant every done in 0..frame { total(tables, done) <= worst[done % period] }
+    invariant busiest.size == period
+    invariant every place, count in worst {
+      count == 0
+        or (0 <= busiest[place] < span and is_reached(count, tables, period, place, busiest[place]))
+    }
+
+    spec busiest = if total(tables, frame) > worst[frame % period] {
+      busiest.with_item_at(frame % period, frame)
+    } else {
+      busiest
+    }
 
     edit highest = worst[frame % period]
-    highest = max(highest, tables.sum(writes => writes[frame % writes.size]))
+    highest = max(highest, writes_at(tables, frame))
   }
 
   prove every frame: Frame { total(tables, frame.number) <= worst[frame.number % period] } by {
@@ -224,12 +286,21 @@ fn worst_case(tables: [List<Int>], span: Int, period: Int) -> List<Int> {
   worst
 }
 
+inline fn writes_at(tables: [List<Int>], frame: Size) -> Int {
+  claim result == total(tables, frame)
+
+  tables.sum(writes => writes[frame % writes.size])
+}
+
 fn prime_factors(number: Int) -> List<Int> {
-  claim every prime in result { prime > 1 }
+  claim every prime in result { is_prime(prime) }
   claim if number > 1 { not result.is_empty() }
 
   var primes = List<Int>(), rest = number, factor = 2
   while factor * factor <= rest {
+    invariant factor >= 2 and every smaller in 2..factor { not divides(smaller, rest) }
+    invariant every prime in primes { is_prime(prime) }
+
     if rest % factor == 0 {
       primes.push(factor)
       rest /= factor
@@ -238,6 +309,7 @@ fn prime_factors(number: Int) -> List<Int> {
     }
   }
 
+  proof has_no_small_factor(rest, factor)
   if rest > 1 { primes.push(rest) }
   primes
 }
