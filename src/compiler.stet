@@ -69,10 +69,17 @@ pub fn compile(scene: Scene, is_protected: [Bool], limits: Limits) -> Compiled {
   require is_protected.size == scene.history_of.size
 
   claim if succeeds {
-    every pixel, id in scene.history_of {
-      if is_protected[pixel] or have_room(scene.histories, limits) or result.is_exact[id] {
+    every pixel in 0..is_protected.size {
+      if is_protected[pixel] or have_room(scene.histories, limits) {
         is_faithful(result.cartridge, scene, pixel)
       }
+    }
+  }
+
+  // The histories that the report is told of are just those that play wrong.
+  claim if succeeds {
+    result.is_exact.size == scene.histories.size and every pixel, id in scene.history_of {
+      result.is_exact[id] == is_faithful(result.cartridge, scene, pixel)
     }
   }
 

@@ -3,6 +3,7 @@
 // A schedule is a ring of colors, one for each frame. Each schedule has a counter that turns the
 // ring by one step in every frame. A palette entry taps one ring, some steps ahead of its counter,
 // so entries whose colors are shifted copies of one another share a ring.
+import ./divisors { remainder_of_remainder }
 import ./history { common_period, started_at }
 
 pub const max_entries = 256
@@ -75,17 +76,30 @@ pub spec fn always_shows(program: Program, entry: Int, history: Schedule) -> Boo
   }
 }
 
-// Compares one turn of the entry's ring with a history. Both have to be as short as they can be, or
-// equal ones may be missed.
+// Compares the entry's ring with a history until they line up again. That's one turn if they're
+// the same length, and otherwise any difference shows within a turn of each.
 pub fn Program.shows(self, entry: Size, history: Schedule) -> Bool {
   require entry < @taps.size
-  claim if result { always_shows(self, entry, history) }
+  claim result == always_shows(self, entry, history)
 
   tap = @taps[entry]
   ring = @schedules[tap.counter]
-  if ring.size != history.size { return false }
-  for frame in 0..ring.size {
-    if ring[(frame + tap.offset) % ring.size] != history[frame] { return false }
+  period = common_period(ring.size, history.size) else panic("a schedule has 16 bits of frames")
+  for frame in 0..period {
+    if ring[(frame + tap.offset) % ring.size] != history[frame % history.size] {
+      spec differing = Frame { number: frame }
+      prove scheduled(self, differing.number)[entry] != history[differing.number % history.size]
+      return false
+    }
+  }
+
+  prove every frame: Frame {
+    scheduled(self, frame.number)[entry] == history[frame.number % history.size]
+  } by {
+    remainder_of_remainder(frame.number, period, ring.size)
+    remainder_of_remainder(frame.number, period, history.size)
+    prove (frame.number % period + tap.offset) % ring.size
+      == (frame.number + tap.offset) % ring.size
   }
 
   true

@@ -13,6 +13,8 @@ data Place { first: Area = nowhere, bounds: Area = nowhere }
 
 data Approximation { id: Size, pixels: Int, squared_error: F64 }
 
+fn Approximation.harm(self) -> F64 { @squared_error * F64(@pixels) }
+
 pub fn describe(scene: Scene, compiled: Compiled, limits: Limits, lists_all: Bool) -> Text {
   program = compiled.cartridge.program
   needs = compiled.needs
@@ -74,15 +76,30 @@ fn line(name: Str, pixels: Str, error: Str, bounds: Str, fate: Str) -> Text {
 
 // The most visible come first.
 fn approximations(scene: Scene, compiled: Compiled) -> List<Approximation> {
+  require compiled.is_exact.size == scene.histories.size
+  claim every id in 0..scene.histories.size {
+    result.count(each => each.id == id) == Int(not compiled.is_exact[id])
+  }
+
+  claim every each in result { each.id < scene.histories.size }
+  claim every later in 0..result.size {
+    every earlier in 0..later { not (result[earlier].harm() < result[later].harm()) }
+  }
+
   entries = compiled.cartridge.program.tracks()
   var found = List<Approximation>()
   for id, colors in scene.histories {
+    invariant every each in found { each.id < id }
+    invariant every done in 0..id {
+      found.count(each => each.id == done) == Int(not compiled.is_exact[done])
+    }
+
     if compiled.is_exact[id] { continue }
     squared_error = distance.between(colors, entries[compiled.entry_of[id]])
     found.push(Approximation { id, pixels: compiled.uses[id].pixels, squared_error })
   }
 
-  found.sorted_by(each => -each.squared_error * F64(each.pixels))
+  found.sorted_by(each => -each.harm())
 }
 
 // For each entry, the history that it shows exactly, if there is one.

@@ -1,0 +1,7 @@
+test "an entry shows a history if they always agree, however long each is" {
+  program = Program { schedules: [[1, 2, 1, 2]], taps: [Tap { counter: 0, offset: 1 }] }
+  expect program.shows(0, [2, 1])
+  expect program.shows(0, [2, 1, 2, 1, 2, 1])
+  expect not program.shows(0, [1, 2])
+  expect not program.shows(0, [2, 1, 2, 1, 2])
+}
