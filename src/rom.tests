@@ -57,6 +57,12 @@ test "a program reads back, with holds too long for one run" (seed: u32) {
   expect decode(encode(cartridge)) == cartridge
 }
 
+test "entries that share a ring needn't be next to each other" {
+  taps = [(1, 2), (0, 5), (1, 1)].map(((counter, offset)) => Tap { counter, offset: u16(offset) })
+  program = Program { ..sample().program, taps }
+  expect decode(encode(Cartridge { ..sample(), program })).program.tracks() == program.tracks()
+}
+
 test "any change to a byte, and any cut, is refused" {
   file = encode(sample())
   for at in 0..file.size {
@@ -77,5 +83,8 @@ test "a good checksum doesn't excuse an impossible cartridge" {
   expect decode(sealed(concat([header, [3, 0, 0, 0, 0, 0, 0]]))) fails :bad_program
   expect decode(sealed(concat([header, [2, 0, 0, 0]]))) fails :bad_program
   expect decode(sealed(concat([header, [9]]))) fails :bad_program
+  expect decode(sealed(concat([header, [2, 2, 0, 0, 0, 0, 0, 0, 0, 0, 1, 0]]))) fails :bad_program
+  too_long = concat([[2, 2, 1], [u8(0), 0, 0, 255].repeat(258)])
+  expect decode(sealed(concat([header, too_long, [3, 0, 0, 0, 0, 0, 0]]))) fails :bad_program
   expect decode(sealed(concat([signature, [0, 0, 1, 0, 1, 0, 0, 0]]))) fails :bad_header
 }
