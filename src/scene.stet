@@ -2,7 +2,7 @@
 // unrolled to the point where all the loops line up, which may be billions of frames away.
 import ./canvas { Ink, clear }
 import ./cartridge { FrameTime, Side }
-import ./history { common_period, shortest_loop }
+import ./history { common_period, shortest_loop, started_at }
 import ./layer { Layer }
 import ./program { Color, Schedule, max_period }
 
@@ -94,19 +94,43 @@ fn Stack.put_behind(edit self, placed: Placed, frame_time: FrameTime) fails TooL
   }
 }
 
+// An ink that's held for some of the console's frames.
+data Hold { ink: Ink, frames: Size }
+
 // Holds each of a loop's inks for as many of the console's frames as its delay takes.
 fn in_frames(inks: [Ink], delays: [FrameTime], frame_time: FrameTime) -> List<Ink> fails TooLarge {
   if inks.all(ink => ink == inks[0]) { return [inks[0]] }
 
-  // Cut the loop short first, since the whole of it may be too long for a counter.
-  steps = List.filled_by(inks.size, n => (inks[n], delays[n] / frame_time))
-  var held = List<Ink>()
-  for (ink, frames) in shortest_loop(steps) {
-    if held.size + frames > max_period { fail :history }
-    held.grow_by(frames, ink)
+  // Cut the loop short first, since the whole of it may be too long for a counter. Its repeats only
+  // show if no hold is in pieces, so one that carries over to the start is moved to the end.
+  var holds = holds_of(inks, delays, frame_time), moved: Size = 0
+  if holds.size > 1 and holds[0].ink == holds[holds.size - 1].ink {
+    moved = holds.remove(0).frames
+    holds[holds.size - 1].frames += moved
   }
 
-  shortest_loop(held)
+  var held = List<Ink>()
+  for hold in shortest_loop(holds) {
+    if held.size + hold.frames > max_period { fail :history }
+    held.grow_by(hold.frames, hold.ink)
+  }
+
+  started_at(held, (-moved).floor_mod(held.size))
+}
+
+// Frames in a row that have the same ink make one hold.
+fn holds_of(inks: [Ink], delays: [FrameTime], frame_time: FrameTime) -> List<Hold> {
+  var holds = List<Hold>()
+  for n, ink in inks {
+    frames = delays[n] / frame_time
+    if n > 0 and ink == inks[n - 1] {
+      holds[holds.size - 1].frames += frames
+    } else {
+      holds.push(Hold { ink, frames })
+    }
+  }
+
+  holds
 }
 
 fn over(front: [Ink], back: [Ink]) -> List<Ink> fails TooLarge {

@@ -34,6 +34,22 @@ test "uneven delays become frames of one length" {
   expect scene.histories == [[1, 1, 2, 2, 2, 2, 2], [7]]
 }
 
+// The scene of one pixel, with frames of 10 ms.
+fn timed(take inks: List<Ink>, take delays: List<FrameTime>) -> Scene {
+  Scene.of([
+    Placed { layer: Layer { width: 1, height: 1, delays, histories: [inks], history_of: [0] } },
+  ])
+}
+
+test "a pixel's loop is as long as it takes to repeat, however the GIF's frames cut it up" {
+  colors = List.filled(20_001, Color(1)) + List.filled(20_000, Color(2))
+  expect timed([1, 1, 2, 1, 2], [2, 19_999, 20_000, 20_001, 20_000]).histories == [colors]
+  expect timed([1, 2, 1, 2, 1], [2, 20_000, 20_001, 20_000, 19_999]).histories
+    == [colors[19_999..] + colors[..19_999]]
+  expect timed([1, 2], [65_533, 2]).histories[0].size == max_period
+  expect timed([1, 2], [65_533, 3]) fails TooLarge.history
+}
+
 fn blink(period: Size, otherwise: Ink) -> Sketch {
   row([List.filled_by(period, frame => if frame == 0 { Ink(period) } else { otherwise })])
 }
