@@ -1,9 +1,8 @@
 // The simulated console. Its beam sweeps the picture and looks each pixel up in the palette. In the
 // blank between two sweeps the counters turn, and there's time for a few writes to the palette.
 import ./cartridge { Cartridge }
-import ./program {
-  Color, Frame, Program, differences, differences_below, keeps_to_budget, scheduled,
-}
+import ./program { Color, Program, differences, differences_below, keeps_to_budget, scheduled }
+import ./history
 
 pub type Machine {
   pub readonly cartridge: Cartridge,
@@ -29,7 +28,7 @@ spec fn are_at_frame(counters: [Size], program: Program, frame: Size) -> Bool {
     and every n in 0..counters.size { counters[n] == frame % program.schedules[n].size }
 }
 
-proof fn blank_is_in_budget(program: Program, budget: Int, frame: Frame) {
+proof fn blank_is_in_budget(program: Program, budget: Int, frame: history.Frame) {
   claim if keeps_to_budget(program, budget) {
     differences(scheduled(program, frame.number), scheduled(program, frame.number + 1)) <= budget
   }
@@ -63,7 +62,10 @@ pub fn Machine.blank(edit self) {
     0,
   )
 
-  proof blank_is_in_budget(@cartridge.program, @cartridge.write_budget, Frame { number: @frame })
+  proof blank_is_in_budget(@cartridge.program, @cartridge.write_budget, history.Frame {
+    number: @frame,
+  })
+
   turn(edit @counters, @cartridge.program)
   @frame += 1
   wanted = tapped_colors(@cartridge.program, @counters)

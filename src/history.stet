@@ -1,10 +1,36 @@
 // A history is the colors that a pixel goes through, one for each frame, repeating forever.
-import ./divisors { divides }
+part proofs/history
+
+import ./divisors { divides, same_remainder }
+
+// Frames are counted from power-on with no limit, since loops may not meet for over 2^64 of them.
+pub spec data Frame { number: Int } where number >= 0
+
+pub spec fn looped<T: Exact>(history: [T], frame: Int) -> T? {
+  if history.is_empty() or frame < 0 { none } else { history[frame % history.size] }
+}
+
+pub spec fn always_agree<T: Exact>(a: [T], b: [T]) -> Bool {
+  every frame: Frame { looped(a, frame.number) == looped(b, frame.number) }
+}
 
 // The shortest start of a history that gives all of it when it's repeated.
 pub fn shortest_loop<T: Equal + Copy>(history: [T]) -> [T] {
+  claim min(history.size, 1) <= result.size <= history.size and result == history[..result.size]
+  claim history[result.size..] + result == history
+  claim always_agree(result, history)
+
   for period in 1..=history.size / 2 {
     if history.size % period == 0 and history[period..] == history[..history.size - period] {
+      proof overlap_repeats(history, period)
+      prove always_agree(history[..period], history) by {
+        prove every frame: Frame {
+          looped(history[..period], frame.number) == looped(history, frame.number)
+        } by {
+          first_part_repeats(history, period, frame.number)
+        }
+      }
+
       return history[..period]
     }
   }

@@ -17,6 +17,10 @@ pub data Layer {
   histories: List<List<Ink>>,  // all different, with an ink for each frame
   history_of: List<u32>,       // for each pixel
 }
+  where delays.size > 0,
+    every inks in histories { inks.size == delays.size },
+    history_of.size == width * height,
+    every id in history_of { id < histories.size }
 
 // It has these frames: their delays, and each pixel's ink in each.
 pub spec fn Layer.has_frames(self, frames: [Picture]) -> Bool {

@@ -6,7 +6,7 @@ import ./divisors {
   is_prime, one_more_than_multiple, remainder_of_remainder, same_remainder, strides_to,
 }
 import ./history { common_period }
-import ./program { Frame, Schedule }
+import ./program { Schedule }
 
 // The most frames that we'll look through for the busiest one.
 const max_search = 1 << 27
@@ -26,7 +26,7 @@ pub spec fn writes_in(schedules: [Schedule], frame: Int) -> Int {
 
 // However long they play, no more than this many of them change color in one frame.
 pub spec fn keep_to(schedules: [Schedule], budget: Int) -> Bool {
-  every frame: Frame { writes_in(schedules, frame.number) <= budget }
+  every frame: history.Frame { writes_in(schedules, frame.number) <= budget }
 }
 
 // The most writes that these schedules ever need in one frame.
@@ -46,13 +46,13 @@ pub type Load { tables: Map<Int, List<Int>> = Map() }
 spec fn Load.writes(self, frame: Int) -> Int { total(@tables.values(), frame) }
 
 pub fn Load.of(schedules: [Schedule]) -> Load {
-  claim every frame: Frame {
+  claim every frame: history.Frame {
     result.writes(frame.number) == writes_in(schedules, frame.number)
   }
 
   var load = Load {}
   for n, schedule in schedules {
-    invariant every frame: Frame {
+    invariant every frame: history.Frame {
       load.writes(frame.number) == writes_in(schedules[..n], frame.number)
     }
 
@@ -63,7 +63,7 @@ pub fn Load.of(schedules: [Schedule]) -> Load {
 }
 
 pub fn Load.add(edit self, schedule: Schedule) {
-  claim every frame: Frame {
+  claim every frame: history.Frame {
     @writes(frame.number)
       == (old self).writes(frame.number) + Int(changes_in(schedule, frame.number))
   }
@@ -75,7 +75,7 @@ pub fn Load.add(edit self, schedule: Schedule) {
 fn count_changes(edit writes: [Int], schedule: Schedule) {
   require writes.size == schedule.size
   claim every n in 0..writes.size { writes[n] >= (old writes)[n] }
-  claim every frame: Frame {
+  claim every frame: history.Frame {
     in_frame(writes, frame.number)
       == in_frame(old writes, frame.number) + Int(changes_in(schedule, frame.number))
   }
@@ -89,7 +89,7 @@ fn count_changes(edit writes: [Int], schedule: Schedule) {
     writes[frame] += Int(schedule[frame] != schedule[frame - 1])
   }
 
-  prove every frame: Frame {
+  prove every frame: history.Frame {
     changes_in(schedule, frame.number) == changes_in(schedule, frame.number % schedule.size)
   }
 }
@@ -97,7 +97,7 @@ fn count_changes(edit writes: [Int], schedule: Schedule) {
 // The most writes that any frame ever needs.
 pub fn Load.peak(self) -> Int {
   claim if succeeds {
-    every frame: Frame { @writes(frame.number) <= result }
+    every frame: history.Frame { @writes(frame.number) <= result }
   }
 
   claim if succeeds {
@@ -118,7 +118,7 @@ pub fn Load.peaks(self, period: Int) -> List<Int> fails Tangled {
   require period > 0
   claim if succeeds { result.size == period }
   claim if succeeds {
-    every frame: Frame { @writes(frame.number) <= result[frame.number % period] }
+    every frame: history.Frame { @writes(frame.number) <= result[frame.number % period] }
   }
 
   // The highest of them is really needed in some frame.
@@ -133,7 +133,7 @@ pub fn Load.peaks(self, period: Int) -> List<Int> fails Tangled {
   var tables = @tables.values()
   while cheapest_step(tables.map(writes => writes.size), period) is some((span, prime)) {
     invariant are_counts(tables)
-    invariant every frame: Frame { @writes(frame.number) <= total(tables, frame.number) }
+    invariant every frame: history.Frame { @writes(frame.number) <= total(tables, frame.number) }
     invariant every budget: Int {
       if stay_within(@tables.values(), budget) { stay_within(tables, budget) }
     }
@@ -152,7 +152,7 @@ fn eliminate(edit tables: List<List<Int>>, span: Size, prime: Size, period: Size
   }
 
   claim are_counts(tables)
-  claim every frame: Frame {
+  claim every frame: history.Frame {
     total(old tables, frame.number) <= total(tables, frame.number)
   }
 
@@ -175,12 +175,12 @@ fn eliminate(edit tables: List<List<Int>>, span: Size, prime: Size, period: Size
   }
 
   worst = worst_case(group, span, kept)
-  prove every frame: Frame {
+  prove every frame: history.Frame {
     total(old tables, frame.number) == total(group, frame.number) + total(others, frame.number)
   }
 
   prove every budget: Int {
-    every frame: Frame {
+    every frame: history.Frame {
       if stay_within(old tables, budget) {
         total(others, frame.number) + in_frame(worst, frame.number) <= budget
       }
@@ -253,7 +253,7 @@ fn span_of(sizes: [Int], prime: Int, period: Int) -> Int? {
 fn worst_case(tables: [List<Int>], span: Int, period: Int) -> List<Int> {
   proved require span > 0 and divides(period, span) and all_divide(tables, span)
   claim result.size == period and every count in result { count >= 0 }
-  claim every frame: Frame { total(tables, frame.number) <= result[frame.number % period] }
+  claim every frame: history.Frame { total(tables, frame.number) <= result[frame.number % period] }
   claim every place, count in result {
     count == 0 or any frame in 0..span { is_reached(count, tables, period, place, frame) }
   }
@@ -278,7 +278,9 @@ fn worst_case(tables: [List<Int>], span: Int, period: Int) -> List<Int> {
     highest = max(highest, writes_at(tables, frame))
   }
 
-  prove every frame: Frame { total(tables, frame.number) <= worst[frame.number % period] } by {
+  prove every frame: history.Frame {
+    total(tables, frame.number) <= worst[frame.number % period]
+  } by {
     totals_repeat_after(tables, span, frame.number)
     remainder_of_remainder(frame.number, span, period)
   }

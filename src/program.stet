@@ -45,9 +45,6 @@ pub fn Program.tracks(self) -> List<Schedule> {
   List.filled_by(@taps.size, entry => @colors_of(entry))
 }
 
-// Frames are counted from power-on with no limit, since loops may not meet for over 2^64 of them.
-pub spec data Frame { number: Int } where number >= 0
-
 // The palette that a program asks for in a frame, counted from power-on.
 pub spec fn scheduled(program: Program, frame: Int) -> [Color] {
   program.taps.map(tap => {
@@ -64,14 +61,14 @@ pub spec fn differences_below(end: Int, a: [Color], b: [Color]) -> Int {
 
 // However long it plays, no more than this many entries change between two frames.
 pub spec fn keeps_to_budget(program: Program, budget: Int) -> Bool {
-  every frame: Frame {
+  every frame: history.Frame {
     differences(scheduled(program, frame.number), scheduled(program, frame.number + 1)) <= budget
   }
 }
 
 // In every frame from power-on, the program gives this entry the color that this history has.
 pub spec fn always_shows(program: Program, entry: Int, history: Schedule) -> Bool {
-  0 <= entry < program.taps.size and every frame: Frame {
+  0 <= entry < program.taps.size and every frame: history.Frame {
     scheduled(program, frame.number)[entry] == history[frame.number % history.size]
   }
 }
@@ -87,13 +84,13 @@ pub fn Program.shows(self, entry: Size, history: Schedule) -> Bool {
   period = common_period(ring.size, history.size) else panic("a schedule has 16 bits of frames")
   for frame in 0..period {
     if ring[(frame + tap.offset) % ring.size] != history[frame % history.size] {
-      spec differing = Frame { number: frame }
+      spec differing = history.Frame { number: frame }
       prove scheduled(self, differing.number)[entry] != history[differing.number % history.size]
       return false
     }
   }
 
-  prove every frame: Frame {
+  prove every frame: history.Frame {
     scheduled(self, frame.number)[entry] == history[frame.number % history.size]
   } by {
     remainder_of_remainder(frame.number, period, ring.size)

@@ -17,7 +17,7 @@ part proofs/rom
 import crc
 import cursor { Cursor }
 import ./cartridge { Cartridge, FrameTime, Side, WriteBudget }
-import ./program { Color, Frame, Program, Schedule, Tap, max_entries, max_period, scheduled }
+import ./program { Color, Program, Schedule, Tap, max_entries, max_period, scheduled }
 
 const signature = "STIL\x01"
 

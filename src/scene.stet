@@ -1,8 +1,14 @@
 // Several loops, laid over one another. Each history keeps its own length, so the scene is never
 // unrolled to the point where all the loops line up, which may be billions of frames away.
+part proofs/scene
+
 import ./canvas { Ink, clear }
 import ./cartridge { FrameTime, Side }
-import ./history { common_period, shortest_loop, started_at }
+import ./divisors { divides, divides_through, remainder_of_remainder, same_remainder }
+import ./history {
+  Frame, always_agree, common_period, first_part_repeats, looped, shortest_loop, started_at,
+  started_later,
+}
 import ./layer { Layer }
 import ./program { Color, Schedule, max_period }
 
@@ -24,12 +30,62 @@ pub table TooLarge | message: Str {
 // Where no loop has drawn, the screen is this color.
 const backdrop = 0x000000
 
+spec fn run_of(ink: Ink, count: Int) -> [Ink] { range_list(0, count).map(_ => ink) }
+
+// A pixel's ink in each hundredth of a second of its loop.
+spec fn timeline(inks: [Ink], delays: [FrameTime]) -> [Ink] {
+  last = min(inks.size, delays.size) - 1
+  if last < 0 { return [] }
+  timeline(inks[..last], delays[..last]) + run_of(inks[last], delays[last])
+}
+
+// What a loop has at a place in the picture, so many hundredths of a second after it began.
+spec fn Placed.ink_at(self, x: Int, y: Int, time: Int) -> Ink {
+  (column, row) = (x - @left, y - @top)
+  if not (0 <= column < @layer.width and 0 <= row < @layer.height) { return clear }
+  id = @layer.history_of.get(row * @layer.width + column) else return clear
+  looped(timeline(@layer.histories[id], @layer.delays), time) else clear
+}
+
+spec fn Placed.is_within(self, width: Int, height: Int) -> Bool {
+  @left + @layer.width <= width and @top + @layer.height <= height
+}
+
+// The ink of the last loop that isn't clear there.
+spec fn front_ink(loops: [Placed], x: Int, y: Int, time: Int) -> Ink {
+  if loops.is_empty() { return clear }
+  ink = front_ink(loops[1..], x, y, time)
+  if ink == clear { loops[0].ink_at(x, y, time) } else { ink }
+}
+
+spec fn color_of(ink: Ink) -> Color {
+  if ink == clear { backdrop } else { ink }
+}
+
+// At every moment, each pixel has the color that the artist drew there.
+pub spec fn Scene.is_drawn_by(self, loops: [Placed]) -> Bool {
+  every pixel, id in @history_of {
+    every time: Frame {
+      looped(@histories[id], time.number / @frame_time)
+        == color_of(front_ink(loops, pixel % @width, pixel / @width, time.number))
+    }
+  }
+}
+
 // Later loops cover earlier ones, apart from their clear pixels.
 pub fn Scene.of(loops: [Placed]) -> Scene fails TooLarge {
   require loops.size > 0
+  claim if succeeds { result.is_drawn_by(loops) }
+
+  // No loop is cut off.
+  claim if succeeds {
+    every placed in loops { placed.is_within(result.width, result.height) }
+  }
 
   var right = 0, bottom = 0
-  for placed in loops {
+  for n, placed in loops {
+    invariant every done in loops[..n] { done.is_within(right, bottom) }
+
     right = max(right, placed.left + placed.layer.width)
     bottom = max(bottom, placed.top + placed.layer.height)
   }
@@ -40,28 +96,64 @@ pub fn Scene.of(loops: [Placed]) -> Scene fails TooLarge {
 
   // Going from the front to the back, a pixel is finished as soon as it's never clear.
   var stack = Stack(width, height)
-  for placed in reverse loops { stack.put_behind(placed, frame_time) }
+  for n, placed in reverse loops {
+    invariant stack.width == width and stack.history_of.size == width * height
+    invariant every pixel in 0..stack.history_of.size {
+      every time: Frame {
+        looped(stack.inks_at(pixel), time.number / frame_time)
+          == front_ink(loops[n..], pixel % width, pixel / width, time.number)
+      }
+    }
 
-  var histories = Map<Schedule, Bool>(), new_ids = List<u32?>.filled(stack.histories.size, none)
-  history_of = stack.history_of.map(id => {
-    if new_ids[id] is some(known) { return known }
-    new_id = u32(histories.position_or_insert(on_backdrop(stack.histories.key_at(id)), true))
-    new_ids[id] = new_id
-    new_id
-  })
+    stack.put_behind(placed, frame_time)
+  }
 
-  Scene { width, height, frame_time, histories: histories.keys(), history_of }
+  (histories, history_of) = stack.flattened()
+  Scene { width, height, frame_time, histories, history_of }
 }
 
 // The longest frame that divides every moving loop's delays.
 fn common_frame_time(loops: [Placed]) -> FrameTime {
+  claim every placed in loops { keeps_time(placed.layer.delays, result) }
+
   var time = 0
-  for placed in loops {
+  for n, placed in loops {
+    invariant time >= 0 and every done in loops[..n] { keeps_time(done.layer.delays, time) }
+
     if placed.layer.delays.size == 1 { continue }
-    for delay in placed.layer.delays { time = time.gcd(delay) }
+    shorter = dividing_all(time, placed.layer.delays)
+    prove every done in loops[..n] { keeps_time(done.layer.delays, shorter) } by {
+      keeps_shorter_time(done.layer.delays, time, shorter)
+    }
+
+    time = shorter
   }
 
   if time == 0 { 10 } else { time }
+}
+
+fn dividing_all(first: Int, delays: [FrameTime]) -> Int {
+  require first >= 0, delays.size > 0
+  claim divides(result, first) and every delay in delays { divides(result, delay) }
+
+  var time = first
+  for n, delay in delays {
+    invariant if n == 0 { time == first } else { divides(time, first) }
+    invariant every done in delays[..n] { divides(time, done) }
+
+    shorter = time.gcd(delay)
+    prove every done in delays[..n] { divides(shorter, done) } by {
+      divides_through(shorter, time, done)
+    }
+
+    prove divides(shorter, first) by {
+      if n > 0 { divides_through(shorter, time, first) }
+    }
+
+    time = shorter
+  }
+
+  time
 }
 
 type Stack {
@@ -69,6 +161,7 @@ type Stack {
   histories: Map<List<Ink>, Bool>,  // whether each is ever clear. Its position is its id
   history_of: List<u32>,
 }
+  claim are_histories(@histories) and every id in @history_of { id < @histories.size }
 
 fn Stack.new(width: Side, height: Side) -> Stack {
   var histories = Map<List<Ink>, Bool>()
@@ -77,21 +170,115 @@ fn Stack.new(width: Side, height: Side) -> Stack {
 }
 
 fn Stack.put_behind(edit self, placed: Placed, frame_time: FrameTime) fails TooLarge {
+  proved require keeps_time(placed.layer.delays, frame_time)
+    and placed.left + placed.layer.width <= @width
+  claim @width == old @width and @history_of.size == old @history_of.size
+  claim if succeeds {
+    every pixel in 0..@history_of.size {
+      is_over(
+        @inks_at(pixel),
+        (old self).inks_at(pixel),
+        placed.timeline_at(pixel, @width),
+        frame_time,
+      )
+    }
+  }
+
   layer = placed.layer
   var stacked = Map<(u32, u32), u32>()
   for y in 0..layer.height {
+    invariant is_stacked_to(
+      (placed.top + y) * @width,
+      old self,
+      @histories,
+      @history_of,
+      placed,
+      frame_time,
+    )
+    invariant are_stacked(stacked, @histories, layer, frame_time)
+
     start = (placed.top + y) * @width + placed.left
     for x, back in layer.history_of.chunk(y, layer.width) {
+      invariant is_stacked_to(start + x, old self, @histories, @history_of, placed, frame_time)
+      invariant are_stacked(stacked, @histories, layer, frame_time)
+
+      prove (start + x) / @width == placed.top + y and (start + x) % @width == placed.left + x
+      prove placed.timeline_at(start + x, @width) == timeline(layer.histories[back], layer.delays)
       front = @history_of[start + x]
-      if not @histories.value_at(front) { continue }
+      if not @histories.value_at(front) {
+        proof hides_the_back(
+          @histories.key_at(front),
+          placed.timeline_at(start + x, @width),
+          frame_time,
+        )
+        continue
+      }
 
       @history_of[start + x] = stacked.get_or_insert_by((front, back), () => {
-        timed = in_frames(layer.histories[back], layer.delays, frame_time)
-        both = over(@histories.key_at(front), timed)
-        u32(@histories.position_or_insert(both, both.has(clear)))
+        add_over(edit @histories, front, layer.histories[back], layer.delays, frame_time)
       })
     }
   }
+}
+
+// Returns the id of the history that `front` has with these inks behind it.
+fn add_over(
+  edit histories: Map<List<Ink>, Bool>,
+  front: u32,
+  inks: [Ink],
+  delays: [FrameTime],
+  frame_time: FrameTime,
+) -> u32 fails TooLarge {
+  proved require front < histories.size and are_histories(histories)
+  proved require inks.size == delays.size > 0 and keeps_time(delays, frame_time)
+  claim are_histories(histories) and has_grown(old histories, histories)
+  claim if succeeds {
+    result < histories.size
+      and is_over(
+        histories.key_at(result),
+        histories.key_at(front),
+        timeline(inks, delays),
+        frame_time,
+      )
+  }
+
+  timed = in_frames(inks, delays, frame_time)
+  both = over(histories.key_at(front), timed)
+  proof is_over_at_all_times(
+    both,
+    histories.key_at(front),
+    timed,
+    timeline(inks, delays),
+    frame_time,
+  )
+  u32(histories.position_or_insert(both, both.has(clear)))
+}
+
+// The different histories that the pixels have on the backdrop, and the id of each pixel's.
+fn Stack.flattened(self) -> (List<Schedule>, List<u32>) {
+  claim result.1.size == @history_of.size
+  claim every pixel, id in result.1 {
+    id < result.0.size and is_on_backdrop(result.0[id], @inks_at(pixel))
+  }
+
+  var histories = Map<Schedule, Bool>(), new_ids = List<u32?>.filled(@histories.size, none)
+  var history_of = List.filled(@history_of.size, u32(0))
+  for pixel, id in @history_of {
+    invariant every done in 0..pixel { new_ids[@history_of[done]] == history_of[done] }
+    invariant every stacked, known in new_ids {
+      if known is some(new_id) {
+        new_id < histories.size
+          and is_on_backdrop(histories.key_at(new_id), @histories.key_at(stacked))
+      }
+    }
+
+    new_id =
+      new_ids[id] else u32(histories.position_or_insert(on_backdrop(@histories.key_at(id)), true))
+    new_ids[id] = new_id
+    history_of[pixel] = new_id
+  }
+
+  (histories.keys(), history_of)
 }
 
 // An ink that's held for some of the console's frames.
@@ -99,41 +286,100 @@ data Hold { ink: Ink, frames: Size }
 
 // Holds each of a loop's inks for as many of the console's frames as its delay takes.
 fn in_frames(inks: [Ink], delays: [FrameTime], frame_time: FrameTime) -> List<Ink> fails TooLarge {
-  if inks.all(ink => ink == inks[0]) { return [inks[0]] }
-
-  // Cut the loop short first, since the whole of it may be too long for a counter. Its repeats only
-  // show if no hold is in pieces, so one that carries over to the start is moved to the end.
-  var holds = holds_of(inks, delays, frame_time), moved: Size = 0
-  if holds.size > 1 and holds[0].ink == holds[holds.size - 1].ink {
-    moved = holds.remove(0).frames
-    holds[holds.size - 1].frames += moved
+  proved require inks.size == delays.size > 0 and keeps_time(delays, frame_time)
+  claim if succeeds {
+    result.size > 0 and keeps_up_with(result, timeline(inks, delays), frame_time)
   }
 
+  if inks.all(ink => ink == inks[0]) {
+    proof still_timeline(inks, delays, inks[0])
+    return [inks[0]]
+  }
+
+  holds = holds_of(inks, delays, frame_time)
+  spec whole = expanded(holds)
+  held = shortest_held(holds)
+  proof stretched_keeps_up(held, whole, timeline(inks, delays), frame_time)
+  held
+}
+
+// Cuts the loop short first, since the whole of it may be too long for a counter.
+fn shortest_held(take holds: List<Hold>) -> List<Ink> fails TooLarge {
+  proved require expanded(holds).size > 0
+  claim if succeeds {
+    result.size > 0 and always_agree(result, expanded(old holds))
+  }
+
+  spec whole = expanded(holds)
+  moved = join_ends(edit holds)
+  short = shortest_loop(holds)
+  held = expand(short)
+  proof expanded_repeats(holds, short.size)
+  start = (-moved).floor_mod(held.size)
+  proof moved_back(whole, moved, held, start)
+  started_at(held, start)
+}
+
+// Repeats only show if no hold is in pieces, so one that carries over to the start is moved to the
+// end. Returns how many frames were moved.
+fn join_ends(edit holds: List<Hold>) -> Size {
+  claim result <= expanded(old holds).size
+  claim expanded(holds) == expanded(old holds)[result..] + expanded(old holds)[..result]
+
+  if holds.size < 2 or holds[0].ink != holds[holds.size - 1].ink { return 0 }
+  first = holds.remove(0)
+  prove expanded(old holds) == run_of(first.ink, first.frames) + expanded(holds)
+  spec rest = holds
+  holds[holds.size - 1].frames += first.frames
+  proof held_longer(rest, holds, first.frames)
+  first.frames
+}
+
+fn expand(holds: [Hold]) -> List<Ink> fails TooLarge {
+  claim if succeeds { result == expanded(holds) }
+
   var held = List<Ink>()
-  for hold in shortest_loop(holds) {
+  for n, hold in holds {
+    invariant held == expanded(holds[..n])
+
     if held.size + hold.frames > max_period { fail :history }
     held.grow_by(hold.frames, hold.ink)
   }
 
-  started_at(held, (-moved).floor_mod(held.size))
+  held
 }
 
 // Frames in a row that have the same ink make one hold.
 fn holds_of(inks: [Ink], delays: [FrameTime], frame_time: FrameTime) -> List<Hold> {
+  proved require inks.size == delays.size and every delay in delays { divides(frame_time, delay) }
+  claim expanded(result).size >= inks.size
+  claim is_stretched(timeline(inks, delays), expanded(result), frame_time)
+
   var holds = List<Hold>()
   for n, ink in inks {
+    invariant n == 0 or (holds.size > 0 and holds[holds.size - 1].ink == inks[n - 1])
+    invariant expanded(holds).size >= n
+    invariant is_stretched(timeline(inks[..n], delays[..n]), expanded(holds), frame_time)
+
+    spec before = expanded(holds)
     frames = delays[n] / frame_time
     if n > 0 and ink == inks[n - 1] {
       holds[holds.size - 1].frames += frames
     } else {
       holds.push(Hold { ink, frames })
     }
+
+    prove expanded(holds) == before + run_of(ink, frames)
+    proof stretched_further(timeline(inks[..n], delays[..n]), before, ink, frames, frame_time)
   }
 
   holds
 }
 
 fn over(front: [Ink], back: [Ink]) -> List<Ink> fails TooLarge {
+  proved require front.size > 0 and back.size > 0
+  claim if succeeds { result.size > 0 and is_over(result, front, back, 1) }
+
   if front == [clear] { return back }
   some(period) = common_period(front.size, back.size) else fail :history
   if period > max_period { fail :history }
@@ -143,10 +389,19 @@ fn over(front: [Ink], back: [Ink]) -> List<Ink> fails TooLarge {
     if ink == clear { back[frame % back.size] } else { ink }
   })
 
+  prove every frame: Frame {
+    looped(inks, frame.number) == covered(looped(front, frame.number), looped(back, frame.number))
+  } by {
+    remainder_of_remainder(frame.number, period, front.size)
+    remainder_of_remainder(frame.number, period, back.size)
+  }
+
   shortest_loop(inks)
 }
 
 fn on_backdrop(inks: [Ink]) -> Schedule {
+  claim is_on_backdrop(result, inks)
+
   colors = inks.map(ink => Color(if ink == clear { backdrop } else { ink }))
   copy shortest_loop(colors)
 }

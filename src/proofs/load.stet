@@ -39,7 +39,7 @@ proof fn totals_repeat_after(tables: [List<Int>], span: Int, frame: Int) {
 }
 
 spec fn stay_within(tables: [List<Int>], budget: Int) -> Bool {
-  every frame: Frame { total(tables, frame.number) <= budget }
+  every frame: history.Frame { total(tables, frame.number) <= budget }
 }
 
 // This frame is at that place in a period, and has so many writes.
@@ -114,7 +114,7 @@ spec fn meeting(
   others: [List<Int>],
   stride: Int,
   frame: Int,
-) -> Frame {
+) -> history.Frame {
   require worst >= 0,
     frame >= 0,
     span > 0,
@@ -137,7 +137,7 @@ spec fn meeting(
 
   proof totals_repeat(group, met, worst)
   proof totals_repeat(others, met, frame)
-  Frame { number: met }
+  history.Frame { number: met }
 }
 
 // So the worst case of a group does come about, whatever the other tables are doing.
@@ -148,7 +148,7 @@ proof fn worst_case_is_met(
   others: [List<Int>],
   stride: Int,
   budget: Int,
-  frame: Frame,
+  frame: history.Frame,
 ) {
   require span > 0,
     stride > 0,
@@ -160,7 +160,7 @@ proof fn worst_case_is_met(
     count == 0 or any busiest in 0..span { is_reached(count, group, worst.size, place, busiest) }
   }
 
-  require every other: Frame {
+  require every other: history.Frame {
     total(group, other.number) + total(others, other.number) <= budget
   }
 

@@ -2,6 +2,8 @@
 // writer claims to write those, and its reader claims to undo that if they come next.
 part of rom
 
+import ../history
+
 spec fn number_bytes(number: Int) -> [u8] {
   [u8(number.floor_mod(256)), u8(number.floor_div(256).floor_mod(256))]
 }
@@ -106,5 +108,5 @@ spec fn has_read(setup: Setup, schedules: [Schedule], taps: [Tap]) -> Bool {
 proof fn same_code_same_palette(code: [Instruction], a: Program, b: Program) {
   require sets_up(code, a), sets_up(code, b)
   claim a.taps.size == b.taps.size
-  claim every frame: Frame { scheduled(a, frame.number) == scheduled(b, frame.number) }
+  claim every frame: history.Frame { scheduled(a, frame.number) == scheduled(b, frame.number) }
 }
