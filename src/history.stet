@@ -1,7 +1,7 @@
 // A history is the colors that a pixel goes through, one for each frame, repeating forever.
 part proofs/history
 
-import ./divisors { divides, same_remainder }
+import ./divisors { common_divisor, divides, divides_through, same_remainder, strides_to }
 
 // Frames are counted from power-on with no limit, since loops may not meet for over 2^64 of them.
 pub spec data Frame { number: Int } where number >= 0
@@ -14,13 +14,32 @@ pub spec fn always_agree<T: Exact>(a: [T], b: [T]) -> Bool {
   every frame: Frame { looped(a, frame.number) == looped(b, frame.number) }
 }
 
+spec fn repeats_after<T: Exact>(history: [T], shift: Int) -> Bool {
+  every frame: Frame {
+    looped(history, frame.number + shift) == looped(history, frame.number)
+  }
+}
+
+// It isn't several turns of a shorter loop.
+pub spec fn is_shortest<T: Exact>(history: [T]) -> Bool {
+  every shift in 1..history.size {
+    not (divides(shift, history.size) and repeats_after(history, shift))
+  }
+}
+
 // The shortest start of a history that gives all of it when it's repeated.
 pub fn shortest_loop<T: Equal + Copy>(history: [T]) -> [T] {
   claim min(history.size, 1) <= result.size <= history.size and result == history[..result.size]
   claim history[result.size..] + result == history
   claim always_agree(result, history)
+  claim is_shortest(result)
 
-  for period in 1..=history.size / 2 {
+  for period in 1..history.size / 2 + 1 {
+    invariant every shift in 1..period {
+      not (divides(shift, history.size) and repeats_after(history, shift))
+    }
+
+    proof repeats_overlap(history, period)
     if history.size % period == 0 and history[period..] == history[..history.size - period] {
       proof overlap_repeats(history, period)
       prove always_agree(history[..period], history) by {
@@ -31,6 +50,7 @@ pub fn shortest_loop<T: Equal + Copy>(history: [T]) -> [T] {
         }
       }
 
+      proof start_is_shortest(history, period)
       return history[..period]
     }
   }

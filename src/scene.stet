@@ -6,8 +6,8 @@ import ./canvas { Ink, clear }
 import ./cartridge { FrameTime, Side }
 import ./divisors { divides, divides_through, remainder_of_remainder, same_remainder }
 import ./history {
-  Frame, always_agree, common_period, first_part_repeats, looped, shortest_loop, started_at,
-  started_later,
+  Frame, always_agree, common_period, first_part_repeats, is_shortest, shortest_is_unique, looped,
+  shortest_loop, started_at, started_later,
 }
 import ./layer { Layer }
 import ./program { Color, Schedule, max_period }
@@ -72,10 +72,19 @@ pub spec fn Scene.is_drawn_by(self, loops: [Placed]) -> Bool {
   }
 }
 
+// So the scene needs just as many entries as it has histories.
+pub spec fn Scene.has_no_spare_history(self) -> Bool {
+  every id in 0..@histories.size {
+    @history_of.any(used => used == id)
+      and every other in 0..id { not always_agree(@histories[other], @histories[id]) }
+  }
+}
+
 // Later loops cover earlier ones, apart from their clear pixels.
 pub fn Scene.of(loops: [Placed]) -> Scene fails TooLarge {
   require loops.size > 0
   claim if succeeds { result.is_drawn_by(loops) }
+  claim if succeeds { result.has_no_spare_history() }
 
   // No loop is cut off.
   claim if succeeds {
@@ -257,6 +266,11 @@ fn add_over(
 // The different histories that the pixels have on the backdrop, and the id of each pixel's.
 fn Stack.flattened(self) -> (List<Schedule>, List<u32>) {
   claim result.1.size == @history_of.size
+  claim every id in 0..result.0.size { result.1.any(used => used == id) }
+  claim every id in 0..result.0.size {
+    every other in 0..id { not always_agree(result.0[other], result.0[id]) }
+  }
+
   claim every pixel, id in result.1 {
     id < result.0.size and is_on_backdrop(result.0[id], @inks_at(pixel))
   }
@@ -264,6 +278,10 @@ fn Stack.flattened(self) -> (List<Schedule>, List<u32>) {
   var histories = Map<Schedule, Bool>(), new_ids = List<u32?>.filled(@histories.size, none)
   var history_of = List.filled(@history_of.size, u32(0))
   for pixel, id in @history_of {
+    invariant every known in 0..histories.size {
+      is_shortest(histories.key_at(known)) and history_of[..pixel].any(used => used == known)
+    }
+
     invariant every done in 0..pixel { new_ids[@history_of[done]] == history_of[done] }
     invariant every stacked, known in new_ids {
       if known is some(new_id) {
@@ -276,6 +294,16 @@ fn Stack.flattened(self) -> (List<Schedule>, List<u32>) {
       new_ids[id] else u32(histories.position_or_insert(on_backdrop(@histories.key_at(id)), true))
     new_ids[id] = new_id
     history_of[pixel] = new_id
+  }
+
+  prove every id in 0..histories.size {
+    every other in 0..id {
+      not always_agree(histories.key_at(other), histories.key_at(id))
+    }
+  } by {
+    if always_agree(histories.key_at(other), histories.key_at(id)) {
+      shortest_is_unique(histories.key_at(other), histories.key_at(id))
+    }
   }
 
   (histories.keys(), history_of)
@@ -400,7 +428,7 @@ fn over(front: [Ink], back: [Ink]) -> List<Ink> fails TooLarge {
 }
 
 fn on_backdrop(inks: [Ink]) -> Schedule {
-  claim is_on_backdrop(result, inks)
+  claim is_on_backdrop(result, inks) and is_shortest(result)
 
   colors = inks.map(ink => Color(if ink == clear { backdrop } else { ink }))
   copy shortest_loop(colors)

@@ -33,3 +33,69 @@ proof fn overlap_repeats<T: Exact>(history: [T], period: Int) {
     same_remainder(period, history.size - period + n, n)
   }
 }
+
+proof fn repeats_overlap<T: Exact>(history: [T], period: Int) {
+  require 0 < period <= history.size
+  claim if repeats_after(history, period) { history[period..] == history[..history.size - period] }
+
+  if repeats_after(history, period) {
+    prove every n in 0..history.size - period { history[n + period] == history[n] } by {
+      frame = Frame { number: n }
+      prove looped(history, frame.number + period) == looped(history, frame.number)
+    }
+  }
+}
+
+// So a hash table can tell histories apart: two that always agree are one list, once both are cut
+// short.
+pub proof fn shortest_is_unique<T: Exact>(a: [T], b: [T]) {
+  require a.size > 0, b.size > 0, is_shortest(a), is_shortest(b), always_agree(a, b)
+  claim a == b
+
+  shift = common_divisor(a.size, b.size).value
+  further = a.size * strides_to(shift, a.size, b.size)
+  prove every frame: Frame {
+    looped(a, frame.number + shift) == looped(a, frame.number)
+      and looped(b, frame.number + shift) == looped(b, frame.number)
+  } by {
+    shifted = Frame { number: frame.number + shift }
+    lapped = Frame { number: frame.number + further }
+    same_remainder(a.size, lapped.number, frame.number)
+    same_remainder(b.size, lapped.number, shifted.number)
+    prove looped(a, lapped.number) == looped(b, lapped.number)
+    prove looped(a, shifted.number) == looped(b, shifted.number)
+    prove looped(a, frame.number) == looped(b, frame.number)
+  }
+
+  prove repeats_after(a, shift) and repeats_after(b, shift)
+  prove a.size == shift and b.size == shift
+  prove every n in 0..shift { a[n] == b[n] } by {
+    frame = Frame { number: n }
+    prove looped(a, frame.number) == looped(b, frame.number)
+  }
+}
+
+proof fn start_is_shortest<T: Exact>(history: [T], period: Int) {
+  require divides(period, history.size),
+    period <= history.size,
+    always_agree(history[..period], history)
+  require every shift in 1..period {
+    not (divides(shift, history.size) and repeats_after(history, shift))
+  }
+
+  claim is_shortest(history[..period])
+
+  prove every shift in 1..period {
+    not (divides(shift, period) and repeats_after(history[..period], shift))
+  } by {
+    if divides(shift, period) and repeats_after(history[..period], shift) {
+      divides_through(shift, period, history.size)
+      prove every frame: Frame {
+        looped(history, frame.number + shift) == looped(history, frame.number)
+      } by {
+        shifted = Frame { number: frame.number + shift }
+        prove looped(history[..period], shifted.number) == looped(history, shifted.number)
+      }
+    }
+  }
+}
