@@ -56,7 +56,7 @@ pub data Compiled {
 pub data ProtectedTooMuch { needs: Needs }
 
 // In every frame, the cartridge's program gives this pixel the color that the scene has there.
-spec fn is_faithful(cartridge: Cartridge, scene: Scene, pixel: Int) -> Bool {
+pub spec fn is_faithful(cartridge: Cartridge, scene: Scene, pixel: Int) -> Bool {
   0 <= pixel < min(cartridge.picture.size, scene.history_of.size)
     and always_shows(
       cartridge.program,
@@ -90,6 +90,12 @@ pub fn compile(scene: Scene, is_protected: [Bool], limits: Limits) -> Compiled {
   claim if have_room(scene.histories, limits) { succeeds or fails load.Tangled }
 
   claim if succeeds { result.cartridge.program.taps.size <= limits.entries }
+  claim if succeeds {
+    result.cartridge.width == scene.width
+      and result.cartridge.height == scene.height
+      and result.cartridge.frame_time == scene.frame_time
+  }
+
   claim if succeeds { result.cartridge.write_budget == limits.writes }
 
   // So the console never has a late write with it, by a claim of Machine's.

@@ -137,20 +137,36 @@ fn print(text: Str) {
   io.write_stdout(text) catch e { stop(:lost_output, e.unquoted()) }
 }
 
-fn read_scene(loops: Loops, positions: [Position]) -> Scene {
-  if not positions.is_empty() and positions.size != loops.size {
+fn read_loops(files: Loops, positions: [Position]) -> List<Placed> {
+  // Each file is a loop, in order, where it was asked for.
+  claim if succeeds {
+    result.size == files.size and every n, placed in result {
+      Position { x: placed.left, y: placed.top } == (positions.get(n) else Position { x: 0, y: 0 })
+        and any read_layer(file) returned layer { file == files[n] and layer == placed.layer }
+    }
+  }
+
+  if not positions.is_empty() and positions.size != files.size {
     stop(:bad_input, "give --at once for each loop, or not at all")
   }
 
-  placed = List.filled_by(loops.size, n => {
+  List.filled_by(files.size, n => {
     at = positions.get(n) else Position { x: 0, y: 0 }
-    Placed { layer: read_layer(loops[n]), left: at.x, top: at.y }
+    Placed { layer: read_layer(files[n]), left: at.x, top: at.y }
   })
-
-  Scene.of(placed) catch e { stop(:cannot_compile, e.message) }
 }
 
 fn read_protection(scene: Scene, options: Compile) -> Protection {
+  // No rectangle and no mask is left out.
+  claim if succeeds {
+    result.width == scene.width
+      and result.height == scene.height
+      and (every rectangle in options.protect { result.has_area(rectangle.area) })
+      and every file in options.mask {
+        any read_layer(named) returned mask { named == file and result.has_mask(mask) }
+      }
+  }
+
   var protection = Protection(scene.width, scene.height)
   size = "{scene.width}x{scene.height}"
   for rectangle in options.protect {
@@ -172,7 +188,8 @@ fn read_protection(scene: Scene, options: Compile) -> Protection {
 fn run_compile(loops: Loops, options: Compile) {
   refuse_to_replace(loops, options.out)
   refuse_to_replace(options.mask, options.out)
-  scene = read_scene(loops, options.at)
+  placed = read_loops(loops, options.at)
+  scene = Scene.of(placed) catch e { stop(:cannot_compile, e.message) }
   limits = Limits { entries: options.colors, writes: options.writes }
   protection = read_protection(scene, options)
   compiled = compiler.compile(scene, protection.pixels, limits) catch e {
