@@ -10,11 +10,16 @@ import ./demo
 import ./gif_writer
 import ./layer { Layer }
 import ./load
+import ./promises
 import ./protection { Protection }
 import ./recorder
 import ./report
 import ./rom
 import ./scene { Placed, Scene }
+
+// These are the only ways that anything is written.
+claim never uses files except [files.read, save, run_play, io.make_folders]
+claim never uses save except [run_compile, run_demo]
 
 // Compiles looping GIFs into one picture that never changes, and plays it by changing its palette.
 type Command =
@@ -117,7 +122,17 @@ fn read_cartridge(file: cli.File) -> Cartridge {
   rom.decode(contents) catch e { stop(:bad_input, "{file.text()}: {e.message}") }
 }
 
+spec fn was_found_apart(input: cli.File, output: Path) -> Bool {
+  any io.is_same_file(first, second) returned is_same {
+    first == input.path() and second == output and not is_same
+  }
+}
+
 fn refuse_to_replace(inputs: [cli.File], output: cli.File) {
+  claim if succeeds {
+    every input in inputs { was_found_apart(input, output.path()) }
+  }
+
   for input in inputs {
     is_same = io.is_same_file(input.path(), output.path()) catch e {
       stop(:bad_input, e.unquoted())
@@ -186,6 +201,30 @@ fn read_protection(scene: Scene, options: Compile) -> Protection {
 }
 
 fn run_compile(loops: Loops, options: Compile) {
+  // The cartridge never replaces a loop or a mask.
+  claim before save(path, _) {
+    (every file in loops { was_found_apart(file, path) })
+      and every file in options.mask { was_found_apart(file, path) }
+  }
+
+  // What's saved loads again, and keeps the promises for these loops, marks and limits.
+  claim before save(_, file) {
+    any read_loops(files, positions) returned placed {
+      any read_protection(scene, asked) returned protection {
+        files == loops
+          and positions == options.at
+          and asked == options
+          and scene.is_drawn_by(placed)
+          and scene.has_no_spare_history()
+          and rom.decode(file) returns loaded
+          and promises.are_kept(loaded, placed, scene, protection.pixels, Limits {
+            entries: options.colors,
+            writes: options.writes,
+          })
+      }
+    }
+  }
+
   refuse_to_replace(loops, options.out)
   refuse_to_replace(options.mask, options.out)
   placed = read_loops(loops, options.at)
@@ -199,7 +238,16 @@ fn run_compile(loops: Loops, options: Compile) {
     })
   }
 
-  save(options.out.path(), rom.encode(compiled.cartridge))
+  file = rom.encode(compiled.cartridge)
+  proof promises.survive_saving(
+    rom.decode(file),
+    compiled.cartridge,
+    placed,
+    scene,
+    protection.pixels,
+    limits,
+  )
+  save(options.out.path(), file)
   print(report.describe(scene, compiled, limits, options.all))
 }
 
@@ -207,6 +255,13 @@ fn run_compile(loops: Loops, options: Compile) {
 const max_default_frames = 10_000
 
 fn run_play(file: cli.File, options: Play) {
+  // The frames never replace the cartridge.
+  claim before io.save_or_print(out, _) {
+    if out is some(path) { was_found_apart(file, path) }
+  }
+
+  claim never uses files except [files.read, io.save_or_print]
+
   if options.out.file() is some(out) { refuse_to_replace([file], out) }
   cartridge = read_cartridge(file)
   frames = options.frames else default_frames(cartridge)

@@ -62,12 +62,16 @@ spec fn color_of(ink: Ink) -> Color {
   if ink == clear { backdrop } else { ink }
 }
 
+pub spec fn drawn_color(loops: [Placed], x: Int, y: Int, time: Int) -> Color {
+  color_of(front_ink(loops, x, y, time))
+}
+
 // At every moment, each pixel has the color that the artist drew there.
 pub spec fn Scene.is_drawn_by(self, loops: [Placed]) -> Bool {
   every pixel, id in @history_of {
     every time: Frame {
       looped(@histories[id], time.number / @frame_time)
-        == color_of(front_ink(loops, pixel % @width, pixel / @width, time.number))
+        == drawn_color(loops, pixel % @width, pixel / @width, time.number)
     }
   }
 }
