@@ -59,6 +59,7 @@ test "with too little room, protected pixels are exact, and the others say if th
   expect plain_needs(played).fit(limits)
   expect plain_needs(played).writes == compiled.peak_writes
   expect protected.all(pixel => played[pixel] == original[pixel])
+  expect Set.of(original.flatten()).has_all(Set.of(played.flatten()))
   for pixel, id in scene.history_of {
     expect compiled.is_exact[id] == (played[pixel] == original[pixel])
   }

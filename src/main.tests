@@ -1,10 +1,13 @@
 // These tests run the real main on a simulated machine.
 import server/scenarios {
-  CommandResult, check_all_or_nothing, read_file_bytes, run_command, write_file,
+  CommandResult, check_all_or_nothing, read_file_bytes, run_command, set_disk_fault, write_file,
 }
+import crc
 import random { Rng }
 import ./canvas { Ink, clear }
-import ./sketches { Sketch, drawn_histories, plain_needs, plain_size, random_sketches, row }
+import ./sketches {
+  Sketch, drawn_histories, plain_frame_time, plain_needs, plain_size, random_sketches, row,
+}
 
 // wave.gif is three phases of one wave, and lamp.gif blinks red over the middle one.
 fn with_tool(scene: fn()) {
@@ -165,6 +168,11 @@ test "random loops, placed and protected, play as they were drawn" (seed: u32) w
     all = plain_needs(original)
     expect run_command("{command} --colors {all.entries} --writes {all.writes}").exit_code == 0
     expect played_histories("c", width, height, original[0].size) == original
+
+    expect run_command("play c --frames {original[0].size} -o out.gif").exit_code == 0
+    gif = Layer.from_gif(read_file_bytes("out.gif") else panic("it was written"))
+    expect gif.width == width and gif.delays.all(delay => delay == max(plain_frame_time(drawn), 2))
+    expect gif.history_of.map(id => gif.histories[id].map(ink => u32(ink))) == original
   })
 }
 
@@ -199,12 +207,76 @@ test "bad input is refused" with scenarios {
     write_file("text", "hello")
     expect run_command("compile x -o c") == message(2, "x: no such file or folder")
     expect run_command("compile text -o c") == message(2, "text: it isn't a GIF")
+    write_file("cut.gif", row([[1, 2]]).gif().trim_chars(";"))
+    expect run_command("compile cut.gif -o c") == message(2, "cut.gif: the GIF is cut short")
+    expect run_command("compile wave.gif --mask cut.gif -o c")
+      == message(2, "cut.gif: the GIF is cut short")
     expect run_command("play wave.gif -o c") == message(2, "wave.gif: it isn't a cartridge")
     expect run_command("compile wave.gif lamp.gif --at 1,1 -o c")
       == message(2, "give --at once for each loop, or not at all")
     expect run_command("compile wave.gif --at 1 -o c").exit_code == 2
     expect run_command("compile wave.gif --colors 257 -o c").exit_code == 2
     expect read_file_bytes("c") is none
+  })
+}
+
+test "a scene that's past the console's limits is refused" with scenarios {
+  with_tool(() => {
+    expect run_command("compile wave.gif --at 0,4096 -o c")
+      == message(1, scene.TooLarge.picture.message)
+
+    // Each pixel blinks with two of four loops.
+    var command = "compile -o c"
+    for (period, pixels) in [(107, "###..."), (109, "#..##."), (113, ".#.#.#"), (127, "..#.##")] {
+      var frames = List.filled(period, List.filled(6, Ink(clear)))
+      frames[0] = pixels.bytes.map(mark => Ink(if mark == '#' { period } else { clear }))
+      write_file("{period}.gif", Sketch { width: 6, delays: frames.map(_ => 10), frames }.gif())
+      command.add(" {period}.gif")
+    }
+
+    expect run_command(command)
+      == message(1, "too many loops of unrelated lengths overlap to find the busiest frame")
+    expect read_file_bytes("c") is none
+  })
+}
+
+// Damage by chance never gets past the checksum, so this mends that.
+test "a forged cartridge is refused, or else it lists and plays" (at: u8, byte: u8) with scenarios {
+  with_tool(() => {
+    expect run_command("compile wave.gif lamp.gif --at 0,0 --at 0,1 -o c").exit_code == 0
+    var forged = read_file_bytes("c") else panic("it was written")
+    forged.truncate(forged.size - 4)
+    forged[at % forged.size] = byte
+    forged.put_le32(crc.crc32(0, forged))
+    write_file("c", forged)
+
+    refusal: Text? = {
+      _ = rom.decode(forged)
+      none
+    } catch e {
+      "c: {e.message}"
+    }
+
+    for command in ["list c", "play c --frames 7 -o out", "play c --frames 7 --ppm -o out"] {
+      result = run_command(command)
+      expect if refusal is some(text) { result == message(2, text) } else { result.exit_code == 0 }
+    }
+  })
+}
+
+test "output that's lost has its own exit code" with scenarios {
+  with_tool(() => {
+    expect run_command("compile wave.gif -o c").exit_code == 0
+    set_disk_fault(:full)
+    expect run_command("compile wave.gif -o other").exit_code == 3
+    expect run_command("play c -o out.gif").exit_code == 3
+  })
+}
+
+test "by default there are 256 entries and 128 writes" with scenarios {
+  with_tool(() => {
+    expect run_command("compile wave.gif -o c").stdout
+      .contains("3 of 256 entries, with up to 3 of 128 writes")
   })
 }
 

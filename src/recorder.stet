@@ -8,6 +8,10 @@ import ./program { Color }
 pub type Format = gif | ppm
 
 pub fn record<E>(edit machine: Machine, frames: Int, format: Format, add: fn([u8]) fails E) {
+  // Nothing is redrawn, and no frame is skipped.
+  claim machine.cartridge == old machine.cartridge
+  claim if succeeds and frames > 0 { machine.frame == old machine.frame + frames - 1 }
+
   (width, height) = (machine.cartridge.width, machine.cartridge.height)
   var screen = List.filled(width * height, Color(0))
   var previous = List.filled(width * height, Ink(clear))
