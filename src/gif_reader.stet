@@ -25,9 +25,9 @@ pub type Reader {
   pub readonly width: Side,
   pub readonly height: Side,
   pub readonly canvas: List<Ink>,  // the latest frame, row by row
+  pub readonly has_begun: Bool = false,
   input: Cursor,
   global_colors: List<Ink>,
-  has_begun: Bool = false,
 
   // What to put back on the canvas when the latest frame is over.
   disposed: Area = nowhere,
@@ -41,7 +41,7 @@ pub fn Reader.new(file: [u8]) -> Reader fails BadGif {
   claim never panics
   claim terminates
   claim if succeeds {
-    every ink in result.canvas { ink == clear }
+    not result.has_begun and every ink in result.canvas { ink == clear }
   }
 
   if not file.starts_with("GIF87a") and not file.starts_with("GIF89a") { fail :not_a_gif }
@@ -58,6 +58,7 @@ pub fn Reader.next_frame(edit self) -> Frame? fails BadGif {
   claim never panics
   claim terminates
   claim @width == old @width and @height == old @height
+  claim if succeeds and result is none { old @has_begun }
 
   // Those who look only at the area that changed miss nothing.
   claim if succeeds and result is some(frame) {

@@ -47,6 +47,8 @@ type Grouping { width: Side, groups: List<Group>, group_of: List<u32>, inks: Lis
   claim every pixel, id in @group_of { id < @groups.size and @groups[id].ink == @inks[pixel] }
 
 pub fn Layer.from_gif(file: [u8]) -> Layer {
+  claim never panics except [numbered]
+
   // Grouping loses nothing: each pixel's history is just what the reader draws there.
   claim if succeeds {
     gif_reader.Reader(file) returns start
@@ -61,6 +63,7 @@ pub fn Layer.from_gif(file: [u8]) -> Layer {
   spec start = reader
   spec frames = reader.remaining()
   while reader.next_frame() is some(frame) {
+    invariant delays.size > 0 or not reader.has_begun
     invariant reader.width == start.width and reader.height == start.height
     invariant grouping.width == reader.width and grouping.inks == reader.canvas
     invariant delays.size <= frames.size and reader.remaining() == frames[delays.size..]
@@ -70,23 +73,30 @@ pub fn Layer.from_gif(file: [u8]) -> Layer {
       every n in 0..delays.size { frames[n].inks.get(pixel) == ink_of(grouping.groups, id, n) }
     }
 
-    grouping.split(u32(delays.size), reader.canvas, frame.changed)
+    grouping.split(numbered(delays.size), reader.canvas, frame.changed)
     delays.push(frame.delay)
   }
 
   // Number the groups that still have pixels.
   (kept, history_of) = renumbered(grouping.group_of)
-  histories = parallel.map(kept, group => grouping.history(group, delays.size))
+  histories = grouping.histories(kept, delays.size)
   Layer { width: reader.width, height: reader.height, delays, histories, history_of }
+}
+
+// Memory runs out first, unless there's some 50 GB of it.
+inline fn numbered(count: Size) -> u32 {
+  u32.of(count) else panic("a loop has under 2^32 frames, and its groups split under 2^32 times")
 }
 
 // Returns the different groups, and for each pixel, the position of its own among those.
 fn renumbered(group_of: [u32]) -> (List<u32>, List<u32>) {
   claim result.1.size == group_of.size
+  claim every group in result.0 { group_of.has(group) }
   claim every pixel, id in result.1 { result.0.get(id) == group_of[pixel] }
 
   var kept = Map<u32, Bool>(), positions = List.filled(group_of.size, u32(0))
   for pixel, group in group_of {
+    invariant kept.size <= pixel and every known, _ in kept { group_of.has(known) }
     invariant every done in 0..pixel {
       positions[done] < kept.size and kept.key_at(positions[done]) == group_of[done]
     }
@@ -136,7 +146,7 @@ fn Grouping.split(edit self, frame: u32, canvas: [Ink], changed: Area) {
       if ink == @inks[pixel] { continue }
 
       parent = @group_of[pixel]
-      group = new_groups.get_or_insert((parent, ink), u32(@groups.size))
+      group = new_groups.get_or_insert((parent, ink), numbered(@groups.size))
       if group == @groups.size { @groups.push(Group { parent, frame, ink }) }
       @group_of[pixel] = group
       @inks[pixel] = ink
@@ -150,13 +160,29 @@ fn Grouping.split(edit self, frame: u32, canvas: [Ink], changed: Area) {
   }
 }
 
+fn Grouping.histories(self, ids: [u32], frame_count: Size) -> List<List<Ink>> {
+  proved require (every id in ids { id < @groups.size })
+    and every group in @groups { group.frame <= frame_count }
+  claim never panics
+  claim result.size == ids.size
+  claim every at, inks in result {
+    inks.size == frame_count
+      and every n in 0..frame_count { inks[n] == ink_of(@groups, ids[at], n) }
+  }
+
+  parallel.map(ids, id => @history(id, frame_count))
+}
+
 // Follows a group's splits back to the first frame.
 fn Grouping.history(self, last: u32, frame_count: Size) -> List<Ink> {
+  proved require last < @groups.size and @groups[last].frame <= frame_count
+  claim never panics
   claim result.size == frame_count
   claim every n in 0..frame_count { result[n] == ink_of(@groups, last, n) }
 
   var history = List.filled(frame_count, Ink(clear)), end = frame_count, at = last
   while at != root {
+    invariant at < @groups.size and @groups[at].frame <= end
     invariant 0 <= end <= frame_count and history.size == frame_count
     invariant every n in 0..end {
       history[n] == clear and ink_of(@groups, at, n) == ink_of(@groups, last, n)
