@@ -171,6 +171,11 @@ fn read_loops(files: Loops, positions: [Position]) -> List<Placed> {
   })
 }
 
+// It takes the loops so that they're freed before compiling, which needs the memory.
+fn scene_of(take loops: List<Placed>) -> Scene {
+  Scene.of(loops) catch e { stop(:cannot_compile, e.message) }
+}
+
 fn read_protection(scene: Scene, options: Compile) -> Protection {
   // No rectangle and no mask is left out.
   claim if succeeds {
@@ -228,7 +233,8 @@ fn run_compile(loops: Loops, options: Compile) {
   refuse_to_replace(loops, options.out)
   refuse_to_replace(options.mask, options.out)
   placed = read_loops(loops, options.at)
-  scene = Scene.of(placed) catch e { stop(:cannot_compile, e.message) }
+  spec drawn = placed
+  scene = scene_of(placed)
   limits = Limits { entries: options.colors, writes: options.writes }
   protection = read_protection(scene, options)
   compiled = compiler.compile(scene, protection.pixels, limits) catch e {
@@ -242,7 +248,7 @@ fn run_compile(loops: Loops, options: Compile) {
   proof promises.survive_saving(
     rom.decode(file),
     compiled.cartridge,
-    placed,
+    drawn,
     scene,
     protection.pixels,
     limits,

@@ -310,7 +310,16 @@ fn Stack.flattened(self) -> (List<Schedule>, List<u32>) {
     }
   }
 
-  (histories.keys(), history_of)
+  (into_keys(histories), history_of)
+}
+
+// `keys()` would copy them, just when the most memory is in use.
+fn into_keys(take histories: Map<Schedule, Bool>) -> List<Schedule> {
+  claim result == (old histories).keys()
+
+  var keys = List<Schedule>()
+  for (colors, _) in take histories.into_list() { keys.push(colors) }
+  keys
 }
 
 // An ink that's held for some of the console's frames.
