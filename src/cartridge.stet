@@ -1,6 +1,6 @@
 // All that the console is given: one indexed picture, and a program for its palette.
+import ./history { Frame }
 import ./program { Program, max_entries, scheduled }
-import ./history
 
 pub const max_side = 4096
 
@@ -27,7 +27,7 @@ pub spec fn Cartridge.plays_like(self, other: Cartridge) -> Bool {
     and @frame_time == other.frame_time
     and @write_budget == other.write_budget
     and @program.taps.size == other.program.taps.size
-    and every frame: history.Frame {
+    and every frame: Frame {
       scheduled(@program, frame.number) == scheduled(other.program, frame.number)
     }
 }

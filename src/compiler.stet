@@ -1,14 +1,14 @@
 // Compiles a scene to a cartridge.
 import ./cartridge { Cartridge, WriteBudget }
+import ./history { Frame }
 import ./linker
 import ./load
 import ./merging { Use }
 import ./program {
-  Program, Schedule, always_shows, differences, keeps_to_budget, scheduled, max_entries,
+  Program, Schedule, always_shows, differences, keeps_to_budget, max_entries, scheduled,
 }
 import ./scene { Scene }
 import ./thinning
-import ./history
 
 pub type PaletteSize = Int where 1 <= it <= max_entries
 pub data Limits { entries: PaletteSize, writes: WriteBudget }
@@ -134,21 +134,16 @@ fn peak_writes_of(program: Program) -> Int {
 
   tracks = program.tracks()
   peak = load.peak_of(tracks)
-  prove every frame: history.Frame {
+  prove every frame: Frame {
     differences(scheduled(program, frame.number), scheduled(program, frame.number + 1)) <= peak
   } by {
-    writes_are_changes(program, tracks, frame, history.Frame { number: frame.number + 1 })
+    writes_are_changes(program, tracks, frame, Frame { number: frame.number + 1 })
   }
 
   peak
 }
 
-proof fn writes_are_changes(
-  program: Program,
-  tracks: [Schedule],
-  frame: history.Frame,
-  next: history.Frame,
-) {
+proof fn writes_are_changes(program: Program, tracks: [Schedule], frame: Frame, next: Frame) {
   require next.number == frame.number + 1, tracks.size == program.taps.size
   require every entry, colors in tracks { always_shows(program, entry, colors) }
   claim differences(scheduled(program, frame.number), scheduled(program, next.number))
@@ -179,7 +174,7 @@ fn plan(histories: [Schedule], uses: [Use], limits: Limits) -> (Program, List<u8
   var protected = List<Schedule>()
   for id, use in uses {
     invariant protected.size <= id
-    invariant every frame: history.Frame {
+    invariant every frame: Frame {
       load.writes_in(protected, frame.number) <= load.writes_in(histories[..id], frame.number)
     }
 

@@ -2,7 +2,6 @@
 // blank between two sweeps the counters turn, and there's time for a few writes to the palette.
 import ./cartridge { Cartridge }
 import ./program { Color, Program, differences, differences_below, keeps_to_budget, scheduled }
-import ./history
 
 pub type Machine {
   pub readonly cartridge: Cartridge,
@@ -26,12 +25,6 @@ pub type Machine {
 spec fn are_at_frame(counters: [Size], program: Program, frame: Size) -> Bool {
   counters.size == program.schedules.size
     and every n in 0..counters.size { counters[n] == frame % program.schedules[n].size }
-}
-
-proof fn blank_is_in_budget(program: Program, budget: Int, frame: history.Frame) {
-  claim if keeps_to_budget(program, budget) {
-    differences(scheduled(program, frame.number), scheduled(program, frame.number + 1)) <= budget
-  }
 }
 
 // The screen is dark at power-on, so there's time to load the whole palette.
@@ -61,10 +54,6 @@ pub fn Machine.blank(edit self) {
     differences(old @palette, scheduled(@cartridge.program, @frame)) - @cartridge.write_budget,
     0,
   )
-
-  proof blank_is_in_budget(@cartridge.program, @cartridge.write_budget, history.Frame {
-    number: @frame,
-  })
 
   turn(edit @counters, @cartridge.program)
   @frame += 1

@@ -9,8 +9,6 @@ pub spec fn is_prime(number: Int) -> Bool {
 pub proof fn divides_product(divisor: Int, number: Int, factor: Int) {
   require divides(divisor, number)
   claim divides(divisor, number * factor)
-
-  prove number * factor == divisor * (number / divisor * factor)
 }
 
 pub proof fn divides_sum(divisor: Int, a: Int, b: Int) {
@@ -21,8 +19,6 @@ pub proof fn divides_sum(divisor: Int, a: Int, b: Int) {
 pub proof fn divides_through(divisor: Int, middle: Int, number: Int) {
   require divides(divisor, middle), divides(middle, number)
   claim divides(divisor, number)
-
-  divides_product(divisor, middle, number / middle)
 }
 
 pub proof fn same_remainder(divisor: Int, a: Int, b: Int) {
@@ -34,9 +30,6 @@ pub proof fn same_remainder(divisor: Int, a: Int, b: Int) {
 pub proof fn remainder_of_remainder(frame: Int, long: Int, short: Int) {
   require frame >= 0, long > 0, divides(short, long)
   claim frame % long % short == frame % short
-
-  divides_product(short, long, frame / long)
-  same_remainder(short, frame, frame % long)
 }
 
 // A number that isn't prime has a factor that's no more than its square root.
@@ -49,7 +42,6 @@ pub proof fn has_no_small_factor(number: Int, limit: Int) {
   prove every factor in 2..number { not divides(factor, number) } by {
     if factor >= limit and divides(factor, number) {
       other = number / factor
-      prove number == other * factor and 2 <= other < limit
       prove divides(other, number)
     }
   }

@@ -1,7 +1,7 @@
 // A history is the colors that a pixel goes through, one for each frame, repeating forever.
 part proofs/history
 
-import ./divisors { common_divisor, divides, divides_through, same_remainder, strides_to }
+import ./divisors { common_divisor, divides, same_remainder, strides_to }
 
 // Frames are counted from power-on with no limit, since loops may not meet for over 2^64 of them.
 pub spec data Frame { number: Int } where number >= 0
@@ -35,6 +35,7 @@ pub fn shortest_loop<T: Equal + Copy>(history: [T]) -> [T] {
   claim is_shortest(result)
 
   for period in 1..history.size / 2 + 1 {
+    // Nothing shorter would do.
     invariant every shift in 1..period {
       not (divides(shift, history.size) and repeats_after(history, shift))
     }

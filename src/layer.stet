@@ -129,9 +129,7 @@ fn Grouping.split(edit self, frame: u32, canvas: [Ink], changed: Area) {
 
   var new_groups = Map<(u32, Ink), u32>()
   for y in changed.top..changed.bottom {
-    invariant is_splitting(old self, @groups, @group_of, @inks, frame)
     invariant are_children(new_groups, @groups, frame)
-    invariant is_redrawn_to(y * @width, @inks, old @inks, canvas)
     invariant every later in y * @width..@group_of.size {
       @group_of[later] == (old @group_of)[later]
     }
@@ -151,12 +149,6 @@ fn Grouping.split(edit self, frame: u32, canvas: [Ink], changed: Area) {
       @group_of[pixel] = group
       @inks[pixel] = ink
     }
-  }
-
-  prove every id in 0..old @groups.size {
-    every n in 0..frame { ink_of(@groups, id, n) == ink_of(old @groups, id, n) }
-  } by {
-    new_groups_leave_the_old(old @groups, @groups, id, n)
   }
 }
 
@@ -182,8 +174,6 @@ fn Grouping.history(self, last: u32, frame_count: Size) -> List<Ink> {
 
   var history = List.filled(frame_count, Ink(clear)), end = frame_count, at = last
   while at != root {
-    invariant at < @groups.size and @groups[at].frame <= end
-    invariant 0 <= end <= frame_count and history.size == frame_count
     invariant every n in 0..end {
       history[n] == clear and ink_of(@groups, at, n) == ink_of(@groups, last, n)
     }

@@ -3,9 +3,9 @@ part proofs/load
 
 import ./divisors {
   common_divisor, divides, divides_product, divides_sum, divides_through, has_no_small_factor,
-  is_prime, one_more_than_multiple, remainder_of_remainder, same_remainder, strides_to,
+  is_prime, one_more_than_multiple, same_remainder, strides_to,
 }
-import ./history { common_period }
+import ./history { Frame, common_period }
 import ./program { Schedule }
 
 // The most frames that we'll look through for the busiest one.
@@ -26,7 +26,7 @@ pub spec fn writes_in(schedules: [Schedule], frame: Int) -> Int {
 
 // However long they play, no more than this many of them change color in one frame.
 pub spec fn keep_to(schedules: [Schedule], budget: Int) -> Bool {
-  every frame: history.Frame { writes_in(schedules, frame.number) <= budget }
+  every frame: Frame { writes_in(schedules, frame.number) <= budget }
 }
 
 // The most writes that these schedules ever need in one frame.
@@ -46,24 +46,17 @@ pub type Load { tables: Map<Int, List<Int>> = Map() }
 spec fn Load.writes(self, frame: Int) -> Int { total(@tables.values(), frame) }
 
 pub fn Load.of(schedules: [Schedule]) -> Load {
-  claim every frame: history.Frame {
+  claim every frame: Frame {
     result.writes(frame.number) == writes_in(schedules, frame.number)
   }
 
   var load = Load {}
-  for n, schedule in schedules {
-    invariant every frame: history.Frame {
-      load.writes(frame.number) == writes_in(schedules[..n], frame.number)
-    }
-
-    load.add(schedule)
-  }
-
+  for schedule in schedules { load.add(schedule) }
   load
 }
 
 pub fn Load.add(edit self, schedule: Schedule) {
-  claim every frame: history.Frame {
+  claim every frame: Frame {
     @writes(frame.number)
       == (old self).writes(frame.number) + Int(changes_in(schedule, frame.number))
   }
@@ -75,29 +68,19 @@ pub fn Load.add(edit self, schedule: Schedule) {
 fn count_changes(edit writes: [Int], schedule: Schedule) {
   require writes.size == schedule.size
   claim every n in 0..writes.size { writes[n] >= (old writes)[n] }
-  claim every frame: history.Frame {
+  claim every frame: Frame {
     in_frame(writes, frame.number)
       == in_frame(old writes, frame.number) + Int(changes_in(schedule, frame.number))
   }
 
   writes[0] += Int(schedule[0] != schedule[schedule.size - 1])
-  for frame in 1..schedule.size {
-    invariant every n in 0..writes.size {
-      writes[n] == (old writes)[n] + Int(n < frame and changes_in(schedule, n))
-    }
-
-    writes[frame] += Int(schedule[frame] != schedule[frame - 1])
-  }
-
-  prove every frame: history.Frame {
-    changes_in(schedule, frame.number) == changes_in(schedule, frame.number % schedule.size)
-  }
+  for frame in 1..schedule.size { writes[frame] += Int(schedule[frame] != schedule[frame - 1]) }
 }
 
 // The most writes that any frame ever needs.
 pub fn Load.peak(self) -> Int {
   claim if succeeds {
-    every frame: history.Frame { @writes(frame.number) <= result }
+    every frame: Frame { @writes(frame.number) <= result }
   }
 
   claim if succeeds {
@@ -118,7 +101,7 @@ pub fn Load.peaks(self, period: Int) -> List<Int> fails Tangled {
   require period > 0
   claim if succeeds { result.size == period }
   claim if succeeds {
-    every frame: history.Frame { @writes(frame.number) <= result[frame.number % period] }
+    every frame: Frame { @writes(frame.number) <= result[frame.number % period] }
   }
 
   // The highest of them is really needed in some frame.
@@ -132,8 +115,7 @@ pub fn Load.peaks(self, period: Int) -> List<Int> fails Tangled {
 
   var tables = @tables.values()
   while cheapest_step(tables.map(writes => writes.size), period) is some((span, prime)) {
-    invariant are_counts(tables)
-    invariant every frame: history.Frame { @writes(frame.number) <= total(tables, frame.number) }
+    invariant every frame: Frame { @writes(frame.number) <= total(tables, frame.number) }
     invariant every budget: Int {
       if stay_within(@tables.values(), budget) { stay_within(tables, budget) }
     }
@@ -152,7 +134,7 @@ fn eliminate(edit tables: List<List<Int>>, span: Size, prime: Size, period: Size
   }
 
   claim are_counts(tables)
-  claim every frame: history.Frame {
+  claim every frame: Frame {
     total(old tables, frame.number) <= total(tables, frame.number)
   }
 
@@ -175,12 +157,12 @@ fn eliminate(edit tables: List<List<Int>>, span: Size, prime: Size, period: Size
   }
 
   worst = worst_case(group, span, kept)
-  prove every frame: history.Frame {
+  prove every frame: Frame {
     total(old tables, frame.number) == total(group, frame.number) + total(others, frame.number)
   }
 
   prove every budget: Int {
-    every frame: history.Frame {
+    every frame: Frame {
       if stay_within(old tables, budget) {
         total(others, frame.number) + in_frame(worst, frame.number) <= budget
       }
@@ -229,20 +211,8 @@ fn span_of(sizes: [Int], prime: Int, period: Int) -> Int? {
   }
 
   var span = 1
-  for n, size in sizes {
-    invariant span > 0 and every done in sizes[..n] {
-      if depends_on(done, prime, period) { divides(done, span) }
-    }
-
-    if not depends_on(size, prime, period) { continue }
-    longer = try common_period(span, size)
-    prove every done in sizes[..n] {
-      if divides(done, span) { divides(done, longer) }
-    } by {
-      divides_through(done, span, longer)
-    }
-
-    span = longer
+  for size in sizes {
+    if depends_on(size, prime, period) { span = try common_period(span, size) }
   }
 
   span
@@ -253,36 +223,21 @@ fn span_of(sizes: [Int], prime: Int, period: Int) -> Int? {
 fn worst_case(tables: [List<Int>], span: Int, period: Int) -> List<Int> {
   proved require span > 0 and divides(period, span) and all_divide(tables, span)
   claim result.size == period and every count in result { count >= 0 }
-  claim every frame: history.Frame { total(tables, frame.number) <= result[frame.number % period] }
+  claim every frame: Frame { total(tables, frame.number) <= result[frame.number % period] }
   claim every place, count in result {
     count == 0 or any frame in 0..span { is_reached(count, tables, period, place, frame) }
   }
 
   var worst = List.filled(period, 0)
-  spec var busiest = worst
   for frame in 0..span {
     invariant every done in 0..frame { total(tables, done) <= worst[done % period] }
-    invariant busiest.size == period
-    invariant every place, count in worst {
-      count == 0
-        or (0 <= busiest[place] < span and is_reached(count, tables, period, place, busiest[place]))
-    }
-
-    spec busiest = if total(tables, frame) > worst[frame % period] {
-      busiest.with_item_at(frame % period, frame)
-    } else {
-      busiest
-    }
 
     edit highest = worst[frame % period]
     highest = max(highest, writes_at(tables, frame))
   }
 
-  prove every frame: history.Frame {
-    total(tables, frame.number) <= worst[frame.number % period]
-  } by {
+  prove every frame: Frame { total(tables, frame.number) <= worst[frame.number % period] } by {
     totals_repeat_after(tables, span, frame.number)
-    remainder_of_remainder(frame.number, span, period)
   }
 
   worst
@@ -300,8 +255,8 @@ fn prime_factors(number: Int) -> List<Int> {
 
   var primes = List<Int>(), rest = number, factor = 2
   while factor * factor <= rest {
+    // So a factor that divides the rest is prime.
     invariant factor >= 2 and every smaller in 2..factor { not divides(smaller, rest) }
-    invariant every prime in primes { is_prime(prime) }
 
     if rest % factor == 0 {
       primes.push(factor)

@@ -4,7 +4,7 @@
 // ring by one step in every frame. A palette entry taps one ring, some steps ahead of its counter,
 // so entries whose colors are shifted copies of one another share a ring.
 import ./divisors { remainder_of_remainder }
-import ./history { common_period, started_at }
+import ./history { Frame, common_period, started_at }
 
 pub const max_entries = 256
 pub const max_period = 65_535  // The counters have 16 bits.
@@ -61,14 +61,14 @@ pub spec fn differences_below(end: Int, a: [Color], b: [Color]) -> Int {
 
 // However long it plays, no more than this many entries change between two frames.
 pub spec fn keeps_to_budget(program: Program, budget: Int) -> Bool {
-  every frame: history.Frame {
+  every frame: Frame {
     differences(scheduled(program, frame.number), scheduled(program, frame.number + 1)) <= budget
   }
 }
 
 // In every frame from power-on, the program gives this entry the color that this history has.
 pub spec fn always_shows(program: Program, entry: Int, history: Schedule) -> Bool {
-  0 <= entry < program.taps.size and every frame: history.Frame {
+  0 <= entry < program.taps.size and every frame: Frame {
     scheduled(program, frame.number)[entry] == history[frame.number % history.size]
   }
 }
@@ -84,13 +84,13 @@ pub fn Program.shows(self, entry: Size, history: Schedule) -> Bool {
   period = common_period(ring.size, history.size) else panic("a schedule has 16 bits of frames")
   for frame in 0..period {
     if ring[(frame + tap.offset) % ring.size] != history[frame % history.size] {
-      spec differing = history.Frame { number: frame }
+      spec differing = Frame { number: frame }
       prove scheduled(self, differing.number)[entry] != history[differing.number % history.size]
       return false
     }
   }
 
-  prove every frame: history.Frame {
+  prove every frame: Frame {
     scheduled(self, frame.number)[entry] == history[frame.number % history.size]
   } by {
     remainder_of_remainder(frame.number, period, ring.size)

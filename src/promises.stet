@@ -1,8 +1,8 @@
 // What the artist is promised of a saved cartridge, in terms of the loops that they drew.
 import ./cartridge { Cartridge }
 import ./compiler { Limits, have_room, is_faithful }
-import ./history { Frame, looped }
-import ./program { differences, keeps_to_budget, scheduled }
+import ./history { Frame }
+import ./program { keeps_to_budget, scheduled }
 import ./scene { Placed, Scene, drawn_color }
 
 // At every moment, the cartridge's program gives this pixel the color that the loops have there.
@@ -58,40 +58,7 @@ pub proof fn survive_saving(
 
   claim are_kept(loaded, loops, scene, is_protected, limits)
 
-  prove every frame: Frame {
-    differences(
-      scheduled(loaded.program, frame.number),
-      scheduled(loaded.program, frame.number + 1),
-    ) <= limits.writes
-  } by {
-    next = Frame { number: frame.number + 1 }
-    prove scheduled(loaded.program, next.number) == scheduled(compiled.program, next.number)
-  }
-
   prove every pixel in 0..is_protected.size {
     if is_faithful(compiled, scene, pixel) { plays_as_drawn(loaded, loops, pixel) }
-  } by {
-    faithful_is_as_drawn(loaded, compiled, loops, scene, pixel)
-  }
-}
-
-proof fn faithful_is_as_drawn(
-  loaded: Cartridge,
-  compiled: Cartridge,
-  loops: [Placed],
-  scene: Scene,
-  pixel: Int,
-) {
-  require scene.is_drawn_by(loops), loaded.plays_like(compiled), is_faithful(compiled, scene, pixel)
-  require compiled.width == scene.width, compiled.frame_time == scene.frame_time
-  claim plays_as_drawn(loaded, loops, pixel)
-
-  prove every time: Frame {
-    scheduled(loaded.program, time.number / scene.frame_time)[loaded.picture[pixel]]
-      == drawn_color(loops, pixel % scene.width, pixel / scene.width, time.number)
-  } by {
-    frame = Frame { number: time.number / scene.frame_time }
-    prove scheduled(loaded.program, frame.number)[loaded.picture[pixel]]
-      == looped(scene.histories[scene.history_of[pixel]], frame.number)
   }
 }

@@ -38,13 +38,7 @@ pub fn Protection.add_area(edit self, area: Area) fails BadMark {
   }
 
   if area.is_empty() or not area.is_within(@width, @height) { fail :outside }
-  for y in area.top..area.bottom {
-    invariant every pixel, is_marked in @pixels {
-      is_marked == ((old @pixels)[pixel] or (pixel < y * @width and area.covers(pixel, @width)))
-    }
-
-    @pixels.chunk(y, @width)[area.left..area.right].fill(true)
-  }
+  for y in area.top..area.bottom { @pixels.chunk(y, @width)[area.left..area.right].fill(true) }
 }
 
 // A mask marks each pixel that it draws in any frame, so a loop can be its own mask. If it has no

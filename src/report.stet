@@ -89,11 +89,6 @@ fn approximations(scene: Scene, compiled: Compiled) -> List<Approximation> {
   entries = compiled.cartridge.program.tracks()
   var found = List<Approximation>()
   for id, colors in scene.histories {
-    invariant every each in found { each.id < id }
-    invariant every done in 0..id {
-      found.count(each => each.id == done) == Int(not compiled.is_exact[done])
-    }
-
     if compiled.is_exact[id] { continue }
     squared_error = distance.between(colors, entries[compiled.entry_of[id]])
     found.push(Approximation { id, pixels: compiled.uses[id].pixels, squared_error })

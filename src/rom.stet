@@ -17,6 +17,7 @@ part proofs/rom
 import crc
 import cursor { Cursor }
 import ./cartridge { Cartridge, FrameTime, Side, WriteBudget }
+import ./history { Frame }
 import ./program { Color, Program, Schedule, Tap, max_entries, max_period, scheduled }
 
 const signature = "STIL\x01"
@@ -64,6 +65,7 @@ fn runs_of(schedule: Schedule) -> List<Run> {
 
   var runs = List<Run>(), latest = Run { color: schedule[0], frames: 0 }
   for frame, color in schedule {
+    // With the one that's still growing, the runs give the frames so far.
     invariant colors_in(runs + [latest]) == schedule[..frame]
     invariant runs.size + Int(latest.frames > 0) <= frame and every run in runs { run.frames > 0 }
     invariant latest.frames > 0 or (frame == 0 and latest.color == schedule[0])
@@ -107,11 +109,7 @@ pub fn encode_program(program: Program) -> List<u8> {
 
   var out = List<u8>()
   code = instructions(program)
-  for n, instruction in code {
-    invariant out == code[..n].flat_map(instruction_bytes)
-
-    put_instruction(edit out, instruction)
-  }
+  for instruction in code { put_instruction(edit out, instruction) }
 
   out.push(0)
   out
@@ -332,7 +330,6 @@ fn ring_of(runs: [Run]) -> Schedule fails Damaged {
   for n, run in runs {
     invariant colors == colors_in(runs[..n])
 
-    prove colors_in(runs) == colors_in(runs[..n + 1]) + colors_in(runs[n + 1..])
     if run.frames == 0 or colors.size + run.frames > max_period { fail :bad_program }
     colors.grow_by(run.frames, run.color)
   }

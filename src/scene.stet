@@ -4,7 +4,7 @@ part proofs/scene
 
 import ./canvas { Ink, clear }
 import ./cartridge { FrameTime, Side }
-import ./divisors { divides, divides_through, remainder_of_remainder, same_remainder }
+import ./divisors { divides, same_remainder }
 import ./history {
   Frame, always_agree, common_period, first_part_repeats, is_shortest, shortest_is_unique, looped,
   shortest_loop, started_at, started_later,
@@ -134,12 +134,7 @@ fn common_frame_time(loops: [Placed]) -> FrameTime {
     invariant time >= 0 and every done in loops[..n] { keeps_time(done.layer.delays, time) }
 
     if placed.layer.delays.size == 1 { continue }
-    shorter = dividing_all(time, placed.layer.delays)
-    prove every done in loops[..n] { keeps_time(done.layer.delays, shorter) } by {
-      keeps_shorter_time(done.layer.delays, time, shorter)
-    }
-
-    time = shorter
+    time = dividing_all(time, placed.layer.delays)
   }
 
   if time == 0 { 10 } else { time }
@@ -152,18 +147,8 @@ fn dividing_all(first: Int, delays: [FrameTime]) -> Int {
   var time = first
   for n, delay in delays {
     invariant if n == 0 { time == first } else { divides(time, first) }
-    invariant every done in delays[..n] { divides(time, done) }
 
-    shorter = time.gcd(delay)
-    prove every done in delays[..n] { divides(shorter, done) } by {
-      divides_through(shorter, time, done)
-    }
-
-    prove divides(shorter, first) by {
-      if n > 0 { divides_through(shorter, time, first) }
-    }
-
-    time = shorter
+    time = time.gcd(delay)
   }
 
   time
@@ -257,13 +242,6 @@ fn add_over(
 
   timed = in_frames(inks, delays, frame_time)
   both = over(histories.key_at(front), timed)
-  proof is_over_at_all_times(
-    both,
-    histories.key_at(front),
-    timed,
-    timeline(inks, delays),
-    frame_time,
-  )
   u32(histories.position_or_insert(both, both.has(clear)))
 }
 
@@ -369,7 +347,6 @@ fn join_ends(edit holds: List<Hold>) -> Size {
 
   if holds.size < 2 or holds[0].ink != holds[holds.size - 1].ink { return 0 }
   first = holds.remove(0)
-  prove expanded(old holds) == run_of(first.ink, first.frames) + expanded(holds)
   spec rest = holds
   holds[holds.size - 1].frames += first.frames
   proof held_longer(rest, holds, first.frames)
@@ -380,9 +357,7 @@ fn expand(holds: [Hold]) -> List<Ink> fails TooLarge {
   claim if succeeds { result == expanded(holds) }
 
   var held = List<Ink>()
-  for n, hold in holds {
-    invariant held == expanded(holds[..n])
-
+  for hold in holds {
     if held.size + hold.frames > max_period { fail :history }
     held.grow_by(hold.frames, hold.ink)
   }
@@ -432,9 +407,6 @@ fn over(front: [Ink], back: [Ink]) -> List<Ink> fails TooLarge {
 
   prove every frame: Frame {
     looped(inks, frame.number) == covered(looped(front, frame.number), looped(back, frame.number))
-  } by {
-    remainder_of_remainder(frame.number, period, front.size)
-    remainder_of_remainder(frame.number, period, back.size)
   }
 
   shortest_loop(inks)

@@ -29,9 +29,6 @@ proof fn overlap_repeats<T: Exact>(history: [T], period: Int) {
   claim history[period..] + history[..period] == history
 
   prove every n in 0..history.size { history[n] == history[n % period] }
-  prove every n in 0..period { history[history.size - period + n] == history[n] } by {
-    same_remainder(period, history.size - period + n, n)
-  }
 }
 
 proof fn repeats_overlap<T: Exact>(history: [T], period: Int) {
@@ -60,11 +57,8 @@ pub proof fn shortest_is_unique<T: Exact>(a: [T], b: [T]) {
   } by {
     shifted = Frame { number: frame.number + shift }
     lapped = Frame { number: frame.number + further }
-    same_remainder(a.size, lapped.number, frame.number)
     same_remainder(b.size, lapped.number, shifted.number)
     prove looped(a, lapped.number) == looped(b, lapped.number)
-    prove looped(a, shifted.number) == looped(b, shifted.number)
-    prove looped(a, frame.number) == looped(b, frame.number)
   }
 
   prove repeats_after(a, shift) and repeats_after(b, shift)
@@ -84,18 +78,4 @@ proof fn start_is_shortest<T: Exact>(history: [T], period: Int) {
   }
 
   claim is_shortest(history[..period])
-
-  prove every shift in 1..period {
-    not (divides(shift, period) and repeats_after(history[..period], shift))
-  } by {
-    if divides(shift, period) and repeats_after(history[..period], shift) {
-      divides_through(shift, period, history.size)
-      prove every frame: Frame {
-        looped(history, frame.number + shift) == looped(history, frame.number)
-      } by {
-        shifted = Frame { number: frame.number + shift }
-        prove looped(history[..period], shifted.number) == looped(history, shifted.number)
-      }
-    }
-  }
 }

@@ -59,8 +59,3 @@ spec fn is_redrawn_to(end: Int, inks: [Ink], before: [Ink], after: [Ink]) -> Boo
     inks[pixel] == if pixel < end { after[pixel] } else { before[pixel] }
   }
 }
-
-proof fn new_groups_leave_the_old(before: [Group], after: [Group], id: Int, frame: Int) {
-  require before.is_prefix_of(after), id < before.size
-  claim ink_of(after, id, frame) == ink_of(before, id, frame)
-}

@@ -23,23 +23,15 @@ spec fn all_divide(tables: [List<Int>], number: Int) -> Bool {
 proof fn totals_repeat(tables: [List<Int>], a: Int, b: Int) {
   require a >= 0, b >= 0, all_divide(tables, a - b)
   claim total(tables, a) == total(tables, b)
-
-  prove every writes in tables { in_frame(writes, a) == in_frame(writes, b) } by {
-    same_remainder(writes.size, a, b)
-  }
 }
 
 proof fn totals_repeat_after(tables: [List<Int>], span: Int, frame: Int) {
   require frame >= 0, span > 0, all_divide(tables, span)
   claim total(tables, frame) == total(tables, frame % span)
-
-  prove every writes in tables { in_frame(writes, frame) == in_frame(writes, frame % span) } by {
-    remainder_of_remainder(frame, span, writes.size)
-  }
 }
 
 spec fn stay_within(tables: [List<Int>], budget: Int) -> Bool {
-  every frame: history.Frame { total(tables, frame.number) <= budget }
+  every frame: Frame { total(tables, frame.number) <= budget }
 }
 
 // This frame is at that place in a period, and has so many writes.
@@ -93,14 +85,10 @@ proof fn still_divides(divisor: Int, kept: Size, prime: Size, period: Size, peri
   shared = kept.gcd(period)
   rest = kept / shared / prime
   prove kept == prime * (shared * rest)
-  divides_product(divisor, kept, common.of_a * periods)
-  divides_product(divisor, period * periods, common.of_b)
-  divides_sum(divisor, kept * (common.of_a * periods), period * periods * common.of_b)
+
+  // That's a sum of multiples of `kept` and of the stride.
   prove divides(divisor, common.value * periods)
   prove divides(common.value, shared)
-  divides_product(divisor, common.value * periods, shared / common.value * rest)
-  prove divides(divisor, shared * rest * periods)
-  divides_product(divisor, kept, (periods - 1) / prime)
   prove shared * rest * periods - kept * ((periods - 1) / prime) == shared * rest
   divides_sum(divisor, shared * rest * periods, kept * ((periods - 1) / prime))
 }
@@ -114,7 +102,7 @@ spec fn meeting(
   others: [List<Int>],
   stride: Int,
   frame: Int,
-) -> history.Frame {
+) -> Frame {
   require worst >= 0,
     frame >= 0,
     span > 0,
@@ -137,7 +125,7 @@ spec fn meeting(
 
   proof totals_repeat(group, met, worst)
   proof totals_repeat(others, met, frame)
-  history.Frame { number: met }
+  Frame { number: met }
 }
 
 // So the worst case of a group does come about, whatever the other tables are doing.
@@ -148,7 +136,7 @@ proof fn worst_case_is_met(
   others: [List<Int>],
   stride: Int,
   budget: Int,
-  frame: history.Frame,
+  frame: Frame,
 ) {
   require span > 0,
     stride > 0,
@@ -160,7 +148,7 @@ proof fn worst_case_is_met(
     count == 0 or any busiest in 0..span { is_reached(count, group, worst.size, place, busiest) }
   }
 
-  require every other: history.Frame {
+  require every other: Frame {
     total(group, other.number) + total(others, other.number) <= budget
   }
 

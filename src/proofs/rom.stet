@@ -108,5 +108,5 @@ spec fn has_read(setup: Setup, schedules: [Schedule], taps: [Tap]) -> Bool {
 proof fn same_code_same_palette(code: [Instruction], a: Program, b: Program) {
   require sets_up(code, a), sets_up(code, b)
   claim a.taps.size == b.taps.size
-  claim every frame: history.Frame { scheduled(a, frame.number) == scheduled(b, frame.number) }
+  claim every frame: Frame { scheduled(a, frame.number) == scheduled(b, frame.number) }
 }

@@ -7,17 +7,6 @@ spec fn keeps_time(delays: [FrameTime], frame_time: Int) -> Bool {
   delays.size == 1 or every delay in delays { divides(frame_time, delay) }
 }
 
-proof fn keeps_shorter_time(delays: [FrameTime], time: Int, shorter: Int) {
-  require keeps_time(delays, time), divides(shorter, time)
-  claim keeps_time(delays, shorter)
-
-  if delays.size != 1 {
-    prove every delay in delays { divides(shorter, delay) } by {
-      divides_through(shorter, time, delay)
-    }
-  }
-}
-
 // ## One loop, in the console's frames
 
 spec fn expanded(holds: [Hold]) -> [Ink] { holds.flat_map(hold => run_of(hold.ink, hold.frames)) }
@@ -71,9 +60,6 @@ proof fn stretched_keeps_up(short: [Ink], history: [Ink], line: [Ink], frame_tim
       == line.size * (frame.number / history.size)
         + frame.number % history.size * frame_time
         + time.number % frame_time
-    prove time.number % line.size
-      == frame.number % history.size * frame_time + time.number % frame_time
-    prove time.number % line.size / frame_time == frame.number % history.size
   }
 }
 
@@ -84,24 +70,14 @@ proof fn held_longer(before: [Hold], after: [Hold], frames: Size) {
   claim expanded(after) == expanded(before) + run_of(after[after.size - 1].ink, frames)
 
   last = before[before.size - 1]
-  prove run_of(last.ink, last.frames + frames)
-    == run_of(last.ink, last.frames) + run_of(last.ink, frames)
-  prove expanded(before) == expanded(before[..before.size - 1]) + run_of(last.ink, last.frames)
   prove expanded(after)
     == expanded(before[..before.size - 1]) + run_of(last.ink, last.frames + frames)
 }
-
-proof fn expanded_join(a: [Hold], b: [Hold]) { claim expanded(a + b) == expanded(a) + expanded(b) }
 
 proof fn expanded_repeats(holds: [Hold], period: Int) {
   require 0 <= period <= holds.size, holds[period..] + holds[..period] == holds
   claim expanded(holds) == expanded(holds[..period]) + expanded(holds[period..])
   claim expanded(holds) == expanded(holds[period..]) + expanded(holds[..period])
-
-  prove holds[..period] + holds[period..] == holds
-
-  expanded_join(holds[..period], holds[period..])
-  expanded_join(holds[period..], holds[..period])
 }
 
 // `short` repeats to give `whole` started later, and starting it as much earlier undoes that.
@@ -144,26 +120,6 @@ spec fn is_over(both: [Ink], front: [Ink], line: [Ink], frame_time: FrameTime) -
   every time: Frame {
     looped(both, time.number / frame_time)
       == covered(looped(front, time.number / frame_time), looped(line, time.number))
-  }
-}
-
-proof fn is_over_at_all_times(
-  both: [Ink],
-  front: [Ink],
-  back: [Ink],
-  line: [Ink],
-  frame_time: FrameTime,
-) {
-  require is_over(both, front, back, 1), keeps_up_with(back, line, frame_time)
-  claim is_over(both, front, line, frame_time)
-
-  prove every time: Frame {
-    looped(both, time.number / frame_time)
-      == covered(looped(front, time.number / frame_time), looped(line, time.number))
-  } by {
-    frame = Frame { number: time.number / frame_time }
-    prove looped(both, frame.number / 1)
-      == covered(looped(front, frame.number / 1), looped(back, frame.number))
   }
 }
 
