@@ -22,8 +22,16 @@ pub data Layer {
     history_of.size == width * height,
     every id in history_of { id < histories.size }
 
+// Grouping has lost nothing: each pixel's history is just what the reader draws there.
+pub spec fn Layer.is_read_from(self, file: [u8]) -> Bool {
+  gif_reader.Reader(file) returns start
+    and @width == start.width
+    and @height == start.height
+    and @has_frames(start.remaining())
+}
+
 // It has these frames: their delays, and each pixel's ink in each.
-pub spec fn Layer.has_frames(self, frames: [Picture]) -> Bool {
+spec fn Layer.has_frames(self, frames: [Picture]) -> Bool {
   @delays.size == frames.size
     and (every n in 0..frames.size { @delays[n] == frames[n].delay })
     and every pixel, id in @history_of {
@@ -49,14 +57,7 @@ type Grouping { width: Side, groups: List<Group>, group_of: List<u32>, inks: Lis
 pub fn Layer.from_gif(file: [u8]) -> Layer {
   claim never panics except [numbered]
 
-  // Grouping loses nothing: each pixel's history is just what the reader draws there.
-  claim if succeeds {
-    gif_reader.Reader(file) returns start
-      and result.width == start.width
-      and result.height == start.height
-      and result.history_of.size == start.canvas.size
-      and result.has_frames(start.remaining())
-  }
+  claim if succeeds { result.is_read_from(file) }
 
   var reader = gif_reader.Reader(file), delays = List<FrameTime>()
   var grouping = Grouping(reader.width, reader.height)

@@ -113,6 +113,10 @@ fn read_file(file: cli.File) -> List<u8> {
 }
 
 fn read_layer(file: cli.File) -> Layer {
+  claim if succeeds {
+    any io.read(path, _) returned gif { path == file.path() and result.is_read_from(gif) }
+  }
+
   gif = read_file(file)
   Layer.from_gif(gif) catch e { stop(:bad_input, "{file.text()}: {e.message}") }
 }
