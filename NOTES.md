@@ -21,6 +21,7 @@ SPEC.md is a short brief, so these were decided here. The owner may want other a
 - A GIF that's cut short or damaged is refused whole, even if its first frames could be read.
 - A GIF's background color and repeat count are ignored. Where no loop has drawn, the screen is black.
 - The picture reaches from 0,0 to the furthest edge of any loop.
+- A pixel of one loop repeats as soon as its colors do, however the GIF's frames divide them. If that takes over 65,535 frames, the scene is refused, unless later loops always cover that pixel.
 - A pixel that shows several loops, through transparency, repeats when they line up. If that takes over 65,535 frames, the scene is refused.
 - A scene is refused if finding its busiest frame would mean searching over 2^27 frames. It takes something like four loops of over 100 frames, with unrelated lengths, that all overlap one another.
 - Protecting a pixel also keeps every other pixel with the same history exact.
