@@ -298,3 +298,15 @@ test "an output never replaces an input" with scenarios {
 test "whatever fails, a cartridge is written whole or not at all" with scenarios {
   with_tool(() => check_all_or_nothing("compile wave.gif -o c"))
 }
+
+test "demo leaves an artist's file of the same name alone" with scenarios {
+  name = each("sunset.gif", "waterfall.gif", "windows.gif")
+  with_tool(() => {
+    write_file("art/{name}", "a week's work")
+    expect run_command("demo -o art") == message(2, "the demo would replace art/{name}")
+    for other in ["sunset.gif", "waterfall.gif", "windows.gif"] {
+      expect scenarios.read_file("art/{other}")
+        == if other == name { "a week's work" } else { none }
+    }
+  })
+}
