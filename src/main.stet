@@ -17,9 +17,9 @@ import ./report
 import ./rom
 import ./scene { Placed, Scene }
 
-// These are the only ways that anything is written.
-claim never uses files except [files.read, save, run_play, io.make_folders]
-claim never uses save except [run_compile, run_demo]
+// These are the only ways that anything is written. Only `save` and `run_play` can replace a file.
+claim never uses files except [files.read, save, run_play, io.make_folders, io.save_new]
+claim never uses save except [run_compile]
 
 // Compiles looping GIFs into one picture that never changes, and plays it by changing its palette.
 type Command =
@@ -210,6 +210,9 @@ fn read_protection(scene: Scene, options: Compile) -> Protection {
 }
 
 fn run_compile(loops: Loops, options: Compile) {
+  // The only file that may be replaced is the one that was named as the output.
+  claim before save(path, _) { path == options.out.path() }
+
   // The cartridge never replaces a loop or a mask.
   claim before save(path, _) {
     (every file in loops { was_found_apart(file, path) })
@@ -265,6 +268,9 @@ fn run_compile(loops: Loops, options: Compile) {
 const max_default_frames = 10_000
 
 fn run_play(file: cli.File, options: Play) {
+  // The only file that may be replaced is the one that was named as the output.
+  claim before io.save_or_print(out, _) { out == options.out.path() }
+
   // The frames never replace the cartridge.
   claim before io.save_or_print(out, _) {
     if out is some(path) { was_found_apart(file, path) }
