@@ -28,4 +28,4 @@ SPEC.md is a short brief, so these were decided here. The owner may want other a
 - A protected area that's empty or reaches outside the picture is refused, and not clipped.
 - Approximations use only colors that the artist drew, and the same input always gives the same cartridge.
 - `play` needs `--frames` if the scene takes over 10,000 frames to repeat.
-- `demo` replaces files of the same three names in its folder.
+- `demo` never replaces a file. If one of its three names is taken by anything but its own drawing, it writes nothing.

@@ -307,9 +307,25 @@ fn default_frames(cartridge: Cartridge) -> FrameCount {
   )
 }
 
+// An artist may well have a sunset.gif of their own, so this looks before it writes anything.
 fn run_demo(folder: Path) {
   io.make_folders(folder) catch e { stop(:lost_output, e.unquoted()) }
-  for (name, gif) in demo.files() { save("{folder}/{name}", gif) }
+
+  var missing = List<(Path, List<u8>)>()
+  for (name, gif) in demo.files() {
+    path: Path = "{folder}/{name}"
+    found = io.read(path) catch e {
+      if e.reason is not :missing { stop(:bad_input, e.unquoted()) }
+      missing.push((path, gif))
+      continue
+    }
+
+    if found != gif { stop(:bad_input, "the demo would replace {path}") }
+  }
+
+  for (path, gif) in missing {
+    io.save_new(path, gif) catch e { stop(:lost_output, e.unquoted()) }
+  }
 }
 
 fn run(command: Command) {

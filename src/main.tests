@@ -310,3 +310,15 @@ test "demo leaves an artist's file of the same name alone" with scenarios {
     }
   })
 }
+
+test "demo can be run again, and puts back what's missing" with scenarios {
+  with_tool(() => {
+    expect run_command("demo -o art") == CommandResult {}
+    waterfall = read_file_bytes("art/waterfall.gif") else panic("it was written")
+    write_file("again/waterfall.gif", waterfall)
+    expect run_command("demo -o again") == CommandResult {}
+    for name in ["sunset.gif", "waterfall.gif", "windows.gif"] {
+      expect read_file_bytes("again/{name}") == read_file_bytes("art/{name}")
+    }
+  })
+}
