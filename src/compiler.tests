@@ -64,3 +64,15 @@ test "with too little room, protected pixels are exact, and the others say if th
     expect compiled.is_exact[id] == (played[pixel] == original[pixel])
   }
 }
+
+test "a waterfall with few writes still moves" {
+  // Each of 30 shades has all 8 phases of one wave.
+  wave = [0, 30, 100, 170, 200, 170, 100, 30]
+  waterfall = row(List.filled_by(240, x => {
+    List.filled_by(8, frame => Ink(wave[(x + frame) % 8] * 0x100 + x / 8))
+  }))
+
+  compiled = compile(scene_of([waterfall]), [false; 240], Limits { entries: 256, writes: 16 })
+  expect compiled.peak_writes == 16
+  expect played_histories(compiled.cartridge).all(colors => colors.any(color => color != colors[0]))
+}
