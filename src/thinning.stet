@@ -7,7 +7,7 @@ import ./merging { Track }
 import ./program { Color, Schedule }
 
 // Tracks that all repeat within one period, and so can take turns.
-data Team { period: Int, members: List<Int>, urgency: F64, peak: Int }
+data Team { period: Int, members: List<Int>, drawn: List<Track>, urgency: F64, peak: Int }
 
 // Protected tracks are left as they are, so they have to fit the budget by themselves.
 pub fn thin(edit tracks: [Track], budget: Int) {
@@ -23,10 +23,40 @@ pub fn thin(edit tracks: [Track], budget: Int) {
       (share * F64(budget - taken)).round().to_int(0, budget) else panic("the load fits so far")
     })
 
-    for member, colors in take_turns(team.members.map(id => tracks[id]), allowed) {
-      load.add(colors)
-      tracks[team.members[member]].colors = colors
+    for member, colors in take_turns(team.drawn, allowed) {
+      tracks[team.members[member]].colors = moving_or_still(team.drawn[member].colors, colors)
     }
+
+    used = Load.of(team.members.map(id => tracks[id].colors)).peaks(team.period)
+    revive(edit tracks, team, List.filled_by(team.period, frame => allowed[frame] - used[frame]))
+    for id in team.members { load.add(tracks[id].colors) }
+  }
+
+  // The later teams may have left writes that an earlier one can use.
+  for team in teams {
+    if team.members.all(id => tracks[id].colors.size > 1) { continue }
+
+    // These writes are a bonus, so a scene isn't refused if they're too hard to count.
+    used = Load.of(tracks.map(track => track.colors)).peaks(team.period) catch _ { continue }
+    revive(edit tracks, team, used.map(taken => budget - taken))
+  }
+}
+
+// With only a few turns in a lap, a track may look no better than a still color, which needs none.
+fn moving_or_still(drawn: Schedule, thinned: Schedule) -> Schedule {
+  still: Schedule = [best_still(drawn)]
+  if distance.between(drawn, thinned) < distance.between(drawn, still) { thinned } else { still }
+}
+
+// If there are too few turns to go around, most tracks end up still, and their turns go unused.
+// This gives the spare writes to those tracks one at a time, so that some have enough.
+fn revive(edit tracks: [Track], team: Team, take spare: List<Int>) {
+  members = List.filled_by(team.members.size, member => member)
+  stills = members.filter(member => tracks[team.members[member]].colors.size == 1)
+  for member in stills.sorted_by(each => -urgency_of(team.drawn[each])) {
+    shown = take_turns([team.drawn[member]], spare)
+    for frame, used in Load.of(shown).peaks(team.period) { spare[frame] -= used }
+    tracks[team.members[member]].colors = shown[0]
   }
 }
 
@@ -45,6 +75,7 @@ fn teams_of(tracks: [Track]) -> List<Team> {
   by_period.map((period, members) => Team {
     period,
     members,
+    drawn: members.map(id => tracks[id]),
     urgency: members.sum(id => urgency_of(tracks[id])),
     peak: Load.of(members.map(id => tracks[id].colors)).peak(),
   })

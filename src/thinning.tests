@@ -72,3 +72,12 @@ test "a track is made still only if there's no room for it to move" (seed: u32) 
     expect Set.of(free.map(at => before.colors[at])).size <= 1
   }
 }
+
+test "no writes go to a track that would look as good if it were still" {
+  wave: Schedule = [100, 130, 0]
+  after = thinned(List.filled_by(9, n => track(started_at(wave, n % 3))), each(1..=6))
+  for n, colors in after {
+    drawn = started_at(wave, n % 3)
+    expect colors.size == 1 or distance.between(drawn, colors) < distance.between(drawn, [100])
+  }
+}
