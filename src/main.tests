@@ -55,6 +55,17 @@ test "two loops compile, and play until they line up again" with scenarios {
   })
 }
 
+test "a loop of 30 frames a second plays at its own speed" with scenarios {
+  with_tool(() => {
+    write_file("video.gif", Sketch { ..row([[1, 2, 3]]), delays: [3, 3, 4] }.gif())
+    expect run_command("compile video.gif -o c").exit_code == 0
+    result = run_command("play c -o out.gif")
+    played = Layer.from_gif(read_file_bytes("out.gif") else panic("it was written"))
+    expect played.delays == [3, 3, 4] and played.histories == [[1, 2, 3]]
+    expect result == CommandResult {}
+  })
+}
+
 test "loops can be placed, and played as PPM" with scenarios {
   with_tool(() => {
     expect run_command("compile wave.gif wave.gif --at 0,0 --at 1,0 -o c").exit_code == 0
