@@ -6,7 +6,8 @@ import crc
 import random { Rng }
 import ./canvas { Ink, clear }
 import ./sketches {
-  Sketch, drawn_histories, plain_frame_time, plain_needs, plain_size, random_sketches, row,
+  Sketch, drawn_at, drawn_histories, plain_frame_time, plain_needs, plain_size, random_loop_time,
+  random_sketches, row,
 }
 
 // wave.gif is three phases of one wave, and lamp.gif blinks red over the middle one.
@@ -123,6 +124,17 @@ fn still(width: Int, take inks: List<Ink>) -> Sketch {
   Sketch { width, delays: [10], frames: [inks] }
 }
 
+// Saves the loops, and returns a command that compiles them.
+fn compile_command(drawn: [Sketch]) -> Text {
+  var command = "compile -o c"
+  for n, sketch in drawn {
+    write_file("{n}.gif", sketch.gif())
+    command.add(" {n}.gif --at {sketch.left},{sketch.top}")
+  }
+
+  command
+}
+
 // Adds some rectangles and masks to a command, and returns which pixels they mark.
 fn add_random_marks(edit command: Text, width: Int, height: Int, edit rng: Rng) -> List<Bool> {
   var is_marked = List.filled(width * height, false)
@@ -155,12 +167,7 @@ test "random loops, placed and protected, play as they were drawn" (seed: u32) w
   (width, height) = plain_size(drawn)
   original = drawn_histories(drawn)
   with_tool(() => {
-    var command = "compile -o c"
-    for n, sketch in drawn {
-      write_file("{n}.gif", sketch.gif())
-      command.add(" {n}.gif --at {sketch.left},{sketch.top}")
-    }
-
+    var command = compile_command(drawn)
     is_marked = add_random_marks(edit command, width, height, edit rng)
     marked = List.filled_by(original.size, pixel => pixel).filter(pixel => is_marked[pixel])
     least = plain_needs(marked.map(pixel => original[pixel]))
@@ -186,6 +193,47 @@ test "random loops, placed and protected, play as they were drawn" (seed: u32) w
     expect gif.history_of.map(id => gif.histories[id].map(ink => u32(ink))) == original
   })
 }
+
+// The picture that a GIF shows in each hundredth of a second.
+fn pictures_by_time(gif: Layer) -> List<List<u32>> {
+  var pictures = List<List<u32>>()
+  for n, delay in gif.delays {
+    pictures.grow_by(delay, gif.history_of.map(id => u32(gif.histories[id][n])))
+  }
+
+  pictures
+}
+
+test "a played GIF keeps the artist's time" (seed: u32) with scenarios {
+  var rng = random.new(seed)
+  drawn = random_sketches(edit rng)
+  (width, height) = plain_size(drawn)
+  frames = random_loop_time / plain_frame_time(drawn)
+  original = List.filled_by(frames * plain_frame_time(drawn), time => {
+    List.filled_by(width * height, pixel => drawn_at(drawn, pixel % width, pixel / width, time))
+  })
+
+  with_tool(() => {
+    expect run_command(compile_command(drawn)).exit_code == 0
+    result = run_command("play c --frames {frames} -o out.gif")
+    played =
+      pictures_by_time(Layer.from_gif(read_file_bytes("out.gif") else panic("it was written")))
+
+    // A picture is on time, unless the one before it has only just come up.
+    var age = 0, is_late = false
+    for time, picture in original {
+      must_wait = age == 1 and picture != played[time - 1]
+      expect played[time] == original[time - Int(must_wait)]
+      age = if time > 0 and played[time] == played[time - 1] { age + 1 } else { 1 }
+      is_late = is_late or must_wait
+    }
+
+    expect played.size == original.size + Int(age == 1)
+    expect result == if is_late { message(0, late_warning) } else { CommandResult {} }
+  })
+}
+
+const late_warning = "a GIF can't show a picture for only 10 ms, so some changes come 10 ms late"
 
 test "protection that can't be honored is refused" with scenarios {
   with_tool(() => {
