@@ -17,7 +17,8 @@ SPEC.md is a short brief, so these were decided here. The owner may want other a
 
 ## Other rules
 - The console's frame is the longest time that divides the delays of all the GIFs with more than one frame. The write budget is for each such frame.
-- A GIF's delay of 0 or 10 ms counts as 100 ms, as in browsers. So a scene with 10 ms frames is saved as a GIF at half speed, with a warning. Its PPM frames are the same either way.
+- A GIF's delay of 0 or 10 ms counts as 100 ms, as in browsers.
+- A played GIF keeps the artist's time. If the console's frame is 10 ms, frames that look the same are joined. A change that comes only 10 ms after another waits 10 ms more, with a warning, and a last picture of 10 ms is held for 20. PPM output always has every frame.
 - A GIF that's cut short or damaged is refused whole, even if its first frames could be read.
 - A GIF's background color and repeat count are ignored. Where no loop has drawn, the screen is black.
 - The picture reaches from 0,0 to the furthest edge of any loop.

@@ -5,6 +5,7 @@ import ./lzw
 
 // Browsers, and our own reader, slow any frame that's shorter than this to a tenth of a second.
 pub const min_delay = 2
+pub const max_delay = 65_535
 
 pub const ending = ";"
 

@@ -7,7 +7,6 @@ import ./cartridge { Cartridge, WriteBudget }
 import ./compiler { Limits, PaletteSize }
 import ./console { Machine }
 import ./demo
-import ./gif_writer
 import ./layer { Layer }
 import ./load
 import ./promises
@@ -281,15 +280,21 @@ fn run_play(file: cli.File, options: Play) {
   if options.out.file() is some(out) { refuse_to_replace([file], out) }
   cartridge = read_cartridge(file)
   frames = options.frames else default_frames(cartridge)
-  if cartridge.frame_time < gif_writer.min_delay and not options.ppm {
-    Log.line("stillwater: a GIF can't show 100 frames a second, so this one plays at half speed")
-  }
-
-  var machine = Machine(cartridge)
+  var machine = Machine(cartridge), has_waited = false
   io.save_or_print(options.out.path(), add => {
-    recorder.record(edit machine, frames, if options.ppm { :ppm } else { :gif }, add)
+    if options.ppm {
+      recorder.record_ppm(edit machine, frames, add)
+    } else {
+      has_waited = recorder.record_gif(edit machine, frames, add)
+    }
   }) catch e {
     stop(:lost_output, e.unquoted())
+  }
+
+  if has_waited {
+    Log.line(
+      "stillwater: a GIF can't show a picture for only 10 ms, so some changes come 10 ms late"
+    )
   }
 
   if machine.late_writes > 0 {

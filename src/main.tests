@@ -187,9 +187,11 @@ test "random loops, placed and protected, play as they were drawn" (seed: u32) w
     expect run_command("{command} --colors {all.entries} --writes {all.writes}").exit_code == 0
     expect played_histories("c", width, height, original[0].size) == original
 
+    // A GIF can't have a picture for each 10 ms frame. The next test has those scenes.
+    if plain_frame_time(drawn) == 1 { return }
     expect run_command("play c --frames {original[0].size} -o out.gif").exit_code == 0
     gif = Layer.from_gif(read_file_bytes("out.gif") else panic("it was written"))
-    expect gif.width == width and gif.delays.all(delay => delay == max(plain_frame_time(drawn), 2))
+    expect gif.width == width and gif.delays.all(delay => delay == plain_frame_time(drawn))
     expect gif.history_of.map(id => gif.histories[id].map(ink => u32(ink))) == original
   })
 }
@@ -233,6 +235,17 @@ test "a played GIF keeps the artist's time" (seed: u32) with scenarios {
   })
 }
 
+test "a picture can last for longer than a GIF's longest delay" with scenarios {
+  frames = each(65_535, 65_536, 65_537, 140_000)
+  with_tool(() => {
+    write_file("still.gif", Sketch { ..row([[7, 7]]), delays: [2, 3] }.gif())
+    expect run_command("compile still.gif -o c").exit_code == 0
+    expect run_command("play c --frames {frames} -o out.gif") == CommandResult {}
+    played = Layer.from_gif(read_file_bytes("out.gif") else panic("it was written"))
+    expect pictures_by_time(played) == List.filled(frames, [u32(7)].list())
+  })
+}
+
 const late_warning = "a GIF can't show a picture for only 10 ms, so some changes come 10 ms late"
 
 test "protection that can't be honored is refused" with scenarios {
@@ -256,8 +269,7 @@ test "play warns when it can't show what the cartridge asks for" with scenarios 
       == message(0, "the program overran its budget, and 2 writes came late")
 
     write_file("c", rom.encode(Cartridge { ..wave, frame_time: 1 }))
-    expect run_command("play c -o out.gif")
-      == message(0, "a GIF can't show 100 frames a second, so this one plays at half speed")
+    expect run_command("play c -o out.gif") == message(0, late_warning)
   })
 }
 
