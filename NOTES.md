@@ -6,6 +6,10 @@ SPEC.md is a short brief, so these were decided here. The owner may want other a
 - **Are the "several looping animations" one picture?** Yes. They're GIF layers of one scene, each with its own length and speed, and they compile to one cartridge.
 - **What does "fit" mean?** The scene has no more different histories than the palette has entries, and in no frame do more of them change color than the write budget allows. A shifted copy shares its schedule, but needs its own entry and its own writes.
 - **What if the protected areas alone don't fit?** Then no cartridge can keep the promise, so the compiler writes nothing, and says how many entries and writes they need.
+- **Should overlapping loops that take very long to line up be refused?** They are, even if the scene fits or nothing is protected, though SPEC.md has only "exact" and "approximated". It's easy to meet: 13 frames of rain at 70 ms, over the demo's sunset, line up after 109,200 frames, and a counter holds 65,535. Just under that limit, 320x200 can take 1.5 GB. The alternatives are wider counters, which change the cartridge's format and take more memory, or approximating such pixels unless they're protected.
+- **Should a scene be refused when its busiest frame is too hard to find?** It is, even if it has fewer histories than writes, and so plainly fits. It takes a contrived scene (see below). The alternative is to use an upper bound, and report "at most" so many writes.
+- **Should a mask that marks nothing be refused?** It's accepted without a word, though an empty `--protect` is refused. So black marks whose transparency was lost on export protect nothing.
+- **Should `compile -o` replace a GIF that isn't one of its inputs?** It does, like any other file. So `compile -o *.gif`, with the output's name forgotten, loses the first GIF. The alternative is to replace only cartridges.
 
 ## Rules that must always hold
 1. The picture never changes while it plays. Only the palette does.
@@ -27,6 +31,6 @@ SPEC.md is a short brief, so these were decided here. The owner may want other a
 - A scene is refused if finding its busiest frame would mean searching over 2^27 frames. It takes something like four loops of over 100 frames, with unrelated lengths, that all overlap one another.
 - Protecting a pixel also keeps every other pixel with the same history exact.
 - A protected area that's empty or reaches outside the picture is refused, and not clipped.
-- Approximations use only colors that the artist drew, and the same input always gives the same cartridge.
+- Approximations use only colors that the artist drew, and the same input always gives the same cartridge. They aren't the best possible, so a lower `--colors` or `--writes` sometimes looks better.
 - `play` needs `--frames` if the scene takes over 10,000 frames to repeat.
 - `demo` never replaces a file. If one of its three names is taken by anything but its own drawing, it writes nothing.
