@@ -366,6 +366,18 @@ test "an output never replaces an input" with scenarios {
   })
 }
 
+fn not_a_cartridge(name: Str) -> CommandResult {
+  message(2, "writing {name} would replace a file that isn't a cartridge")
+}
+
+test "a forgotten output name doesn't cost a drawing" with scenarios {
+  with_tool(() => {
+    lamp = read_file_bytes("lamp.gif")
+    expect run_command("compile -o lamp.gif wave.gif") == not_a_cartridge("lamp.gif")
+    expect read_file_bytes("lamp.gif") == lamp
+  })
+}
+
 test "whatever fails, a cartridge is written whole or not at all" with scenarios {
   with_tool(() => check_all_or_nothing("compile wave.gif -o c"))
 }
