@@ -147,7 +147,23 @@ fn refuse_to_replace(inputs: [cli.File], output: cli.File) {
   }
 }
 
+// There was no ordinary file there, or else what it held was nothing, or began as a cartridge does.
+spec fn was_found_replaceable(path: Path) -> Bool {
+  (any io.stat(looked_at) returned found { looked_at == path and found?.kind != :file })
+    or any io.open(opened) returned file {
+      opened == path and any io.File.read_exact(source, at, size) returned start {
+        source.name == file.name
+          and at == 0
+          and ((size == 1 and start is none) or start is some(['S', 'T', 'I', 'L']))
+      }
+    }
+}
+
 fn save(path: Path, contents: [u8]) {
+  // None of the artist's other files is ever lost.
+  claim before io.save(replaced, _, _) { was_found_replaceable(replaced) }
+  claim never uses files except [files.read, io.save]
+
   io.save(path, contents) catch e { stop(:lost_output, e.unquoted()) }
 }
 

@@ -3,6 +3,7 @@ import server/scenarios {
   CommandResult, check_all_or_nothing, read_file_bytes, run_command, set_disk_fault, write_file,
 }
 import crc
+import file_details
 import random { Rng }
 import ./canvas { Ink, clear }
 import ./sketches {
@@ -375,6 +376,34 @@ test "a forgotten output name doesn't cost a drawing" with scenarios {
     lamp = read_file_bytes("lamp.gif")
     expect run_command("compile -o lamp.gif wave.gif") == not_a_cartridge("lamp.gif")
     expect read_file_bytes("lamp.gif") == lamp
+  })
+}
+
+test "compile replaces just a file that's empty or begins with STIL" (rest: List<u8>)
+    with scenarios {
+  had = concat([each("", "S", "STI", "STIL", "stil", " STIL", "GIF89a"), rest])
+  out = each("old", "link")
+  with_tool(() => {
+    write_file("old", had)
+    file_details.make_symlink("old", "link")
+    result = run_command("compile wave.gif -o {out}")
+    has = read_file_bytes("old") else panic("it was written")
+    if had.is_empty() or had.starts_with("STIL") {
+      expect result.exit_code == 0 and rom.decode(has).width == 3
+    } else {
+      expect result == not_a_cartridge(out) and has == had
+    }
+  })
+}
+
+test "a file that can't be read isn't replaced, whatever it holds" with scenarios {
+  had = each("", "STIL", "ideas")
+  with_tool(() => {
+    write_file("old", had)
+    file_details.chmod("old", 0o200)
+    expect run_command("compile wave.gif -o old") == not_a_cartridge("old")
+    file_details.chmod("old", 0o600)
+    expect scenarios.read_file("old") == had
   })
 }
 
