@@ -1,15 +1,12 @@
 # Notes
 
 ## Open questions
-SPEC.md is a short brief, so these were decided here. The owner may want other answers.
+These were decided here. The owner may want other answers.
 
-- **Are the "several looping animations" one picture?** Yes. They're GIF layers of one scene, each with its own length and speed, and they compile to one cartridge.
-- **What does "fit" mean?** The scene has no more different histories than the palette has entries, and in no frame do more of them change color than the write budget allows. A shifted copy shares its schedule, but needs its own entry and its own writes.
-- **What if the protected areas alone don't fit?** Then no cartridge can keep the promise, so the compiler writes nothing, and says how many entries and writes they need.
 - **Should overlapping loops that take very long to line up be refused?** They are, even if the scene fits or nothing is protected, though SPEC.md has only "exact" and "approximated". It's easy to meet: 13 frames of rain at 70 ms, over the demo's sunset, line up after 109,200 frames, and a counter holds 65,535. Just under that limit, 320x200 can take 1.5 GB. The alternatives are wider counters, which change the cartridge's format and take more memory, or approximating such pixels unless they're protected.
 - **Should a scene be refused when its busiest frame is too hard to find?** It is, even if it has fewer histories than writes, and so plainly fits. It takes a contrived scene (see below). The alternative is to use an upper bound, and report "at most" so many writes.
 - **Should a mask that marks nothing be refused?** It's accepted without a word, though an empty `--protect` is refused. So black marks whose transparency was lost on export protect nothing.
-- **Should `compile -o` replace a GIF that isn't one of its inputs?** It does, like any other file. So `compile -o *.gif`, with the output's name forgotten, loses the first GIF. The alternative is to replace only cartridges.
+- **Should `compile` replace a file that only happens to begin with `STIL`?** It does, since that's how a damaged cartridge is known. So notes that begin "STILL LIFE" would be lost. Asking for the version byte too would save them, but not a cartridge that's damaged there.
 
 ## Rules that must always hold
 1. The picture never changes while it plays. Only the palette does.
@@ -18,8 +15,14 @@ SPEC.md is a short brief, so these were decided here. The owner may want other a
 4. A cartridge never needs more entries, or more writes in a frame, than I allowed, and the console never makes more.
 5. The report tells the truth: a pixel differs from what I drew exactly when the report lists its history.
 6. A damaged file gets a message and not a crash, and no output replaces one of my inputs.
+7. `compile` never destroys a file of mine that isn't a cartridge.
 
 ## Other rules
+- The loops are GIF layers of one scene, each with its own length and speed, and they compile to one cartridge.
+- A scene fits if no pixel is past the counter's limit, it has no more different histories than the palette has entries, and in no frame do more of them change color than the write budget allows. A shifted copy shares its schedule, but needs its own entry and its own writes.
+- If the protected areas alone don't fit, the compiler says how many entries and writes they need.
+- A refusal writes nothing, and leaves the output file as it was.
+- `compile` replaces an ordinary file, directly or through a link, only if it's empty or begins with `STIL`. Any other, or one that can't be read, gives exit 2. It looks before it reads the loops, and again just before it writes.
 - The console's frame is the longest time that divides the delays of all the GIFs with more than one frame. The write budget is for each such frame.
 - A GIF's delay of 0 or 10 ms counts as 100 ms, as in browsers.
 - A played GIF keeps the artist's time. If the console's frame is 10 ms, frames that look the same are joined. A change that comes only 10 ms after another waits 10 ms more, with a warning, and a last picture of 10 ms is held for 20. PPM output always has every frame.

@@ -159,11 +159,32 @@ spec fn was_found_replaceable(path: Path) -> Bool {
     }
 }
 
+fn is_empty_or_cartridge(path: Path) -> Bool {
+  file = io.open(path)
+  file.read_exact(0, 1) is none
+    or (file.read_exact(0, rom.magic.size) is some(start) and start == rom.magic)
+}
+
+// Writing to a device or a pipe replaces nothing, so those aren't read.
+fn refuse_to_destroy(path: Path) {
+  claim if succeeds { was_found_replaceable(path) }
+
+  found = io.stat(path) catch e { stop(:bad_input, e.unquoted()) }
+  if found?.kind != :file { return }
+
+  is_replaceable = is_empty_or_cartridge(path) catch _ { false }
+  if not is_replaceable {
+    stop(:bad_input, "writing {path} would replace a file that isn't a cartridge")
+  }
+}
+
 fn save(path: Path, contents: [u8]) {
   // None of the artist's other files is ever lost.
-  claim before io.save(replaced, _, _) { was_found_replaceable(replaced) }
+  claim before io.save(replaced, _, _) { replaced == path and was_found_replaceable(replaced) }
   claim never uses files except [files.read, io.save]
 
+  // Compiling takes a while, so the file may have changed since it was first looked at.
+  refuse_to_destroy(path)
   io.save(path, contents) catch e { stop(:lost_output, e.unquoted()) }
 }
 
@@ -254,6 +275,7 @@ fn run_compile(loops: Loops, options: Compile) {
 
   refuse_to_replace(loops, options.out)
   refuse_to_replace(options.mask, options.out)
+  refuse_to_destroy(options.out.path())
   placed = read_loops(loops, options.at)
   spec drawn = placed
   scene = scene_of(placed)

@@ -20,7 +20,10 @@ import ./cartridge { Cartridge, FrameTime, Side, WriteBudget }
 import ./history { Frame }
 import ./program { Color, Program, Schedule, Tap, max_entries, max_period, scheduled }
 
-const signature = "STIL\x01"
+// Every cartridge begins with this, whatever its version and even if the rest is damaged.
+pub const magic = "STIL"
+
+const signature = "{magic}\x01"
 
 pub table Damaged | message: Str {
   not_a_cartridge | "it isn't a cartridge"

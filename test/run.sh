@@ -15,6 +15,17 @@ printf 'P6\n1 1\n255\n\377\0\0P6\n1 1\n255\n\0\0\377' > expected.ppm
 "$PROGRAM" compile played.gif -o again.cart
 cmp blink.cart again.cart
 
+# A device or a pipe is written without being read.
+"$PROGRAM" compile blink.gif -o /dev/null
+"$PROGRAM" compile blink.gif -o /dev/stdout | head -c 4 | grep -q STIL
+
+# A file that turns up at the output's name during a compile is kept. The pipe holds the compile up.
+mkfifo slow.gif
+{ echo ideas > late.txt; cat blink.gif; } > slow.gif &
+"$PROGRAM" compile slow.gif -o late.txt 2>&1 | grep -q "isn't a cartridge"
+wait
+test "$(cat late.txt)" = ideas
+
 # The demo fits the console as it comes.
 "$PROGRAM" demo -o demo
 "$PROGRAM" compile demo/sunset.gif demo/waterfall.gif demo/windows.gif -o demo.cart
