@@ -261,6 +261,38 @@ test "protection that can't be honored is refused" with scenarios {
   })
 }
 
+test "an all-black mask is refused, whatever else is protected" with scenarios {
+  others = each("", " --mask dim.gif", " --mask dim.gif --protect 0,0,1,1")
+  with_tool(() => {
+    write_file("black.gif", still(3, [0, 0, 0]).gif())
+    write_file("dim.gif", row([[0, 0], [0, 1], [0, 0]]).gif())
+    expect run_command("compile wave.gif{others} --mask black.gif -o c")
+      == message(2, "black.gif: the mask marks no pixel")
+    expect run_command("compile lamp.gif wave.gif --at 0,0 --at 1,0 --mask black.gif -o c")
+      == message(2, "black.gif: a mask has to be the size of the picture, which is 4x1")
+    expect read_file_bytes("c") is none
+  })
+}
+
+test "the dimmest mark is a mark, and a damaged cartridge is replaced" with scenarios {
+  with_tool(() => {
+    write_file("a.gif", row([[0x7A3030, 0x307A30]]).gif())
+    write_file("dim.gif", row([[0, 1]]).gif())
+    write_file("old.cart", "STIL cut short")
+    expect run_command("compile a.gif --mask dim.gif -o old.cart") == CommandResult {
+      stdout: """
+        picture    1x1, 100 ms a frame, repeating after 2 frames
+        histories  1, with up to 1 changing in one frame
+        palette    1 of 256 entries, with up to 1 of 128 writes in one frame
+        program    15 bytes, with 1 counter and 0 shifted copies
+
+        Every frame matches the original exactly.
+
+        """,
+    }
+  })
+}
+
 test "play warns when it can't show what the cartridge asks for" with scenarios {
   with_tool(() => {
     expect run_command("compile wave.gif -o c").exit_code == 0
