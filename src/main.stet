@@ -227,6 +227,13 @@ fn read_protection(scene: Scene, options: Compile) -> Protection {
       }
   }
 
+  // Each mask protects something.
+  claim if succeeds {
+    every file in options.mask {
+      any read_layer(named) returned mask { named == file and result.has_pixel_of(mask) }
+    }
+  }
+
   var protection = Protection(scene.width, scene.height)
   size = "{scene.width}x{scene.height}"
   for rectangle in options.protect {

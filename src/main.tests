@@ -136,7 +136,8 @@ fn compile_command(drawn: [Sketch]) -> Text {
   command
 }
 
-// Adds some rectangles and masks to a command, and returns which pixels they mark.
+// Adds some rectangles and masks to a command, and returns which pixels they mark. A mask that
+// comes out blank has to be refused, and is then left out.
 fn add_random_marks(edit command: Text, width: Int, height: Int, edit rng: Rng) -> List<Bool> {
   var is_marked = List.filled(width * height, false)
   for _ in 0..rng.below(3) {
@@ -156,7 +157,13 @@ fn add_random_marks(edit command: Text, width: Int, height: Int, edit rng: Rng) 
     }
 
     write_file("mask{n}.gif", Sketch { width, delays: [10, 10], frames }.gif())
-    command.add(" --mask mask{n}.gif")
+    if frames.flatten().all(ink => ink == blank) {
+      expect run_command("{command} --mask mask{n}.gif")
+        == message(2, "mask{n}.gif: the mask marks no pixel")
+      expect read_file_bytes("c") is none
+    } else {
+      command.add(" --mask mask{n}.gif")
+    }
   }
 
   is_marked

@@ -70,3 +70,7 @@ pub spec fn Protection.has_area(self, area: Area) -> Bool {
 pub spec fn Protection.has_mask(self, mask: Layer) -> Bool {
   every pixel, is_marked in @pixels { is_marked or not marks(mask, pixel) }
 }
+
+pub spec fn Protection.has_pixel_of(self, mask: Layer) -> Bool {
+  any pixel, is_marked in @pixels { is_marked and marks(mask, pixel) }
+}
