@@ -5,7 +5,6 @@ These were decided here. The owner may want other answers.
 
 - **Should overlapping loops that take very long to line up be refused?** They are, even if the scene fits or nothing is protected, though SPEC.md has only "exact" and "approximated". It's easy to meet: 13 frames of rain at 70 ms, over the demo's sunset, line up after 109,200 frames, and a counter holds 65,535. Just under that limit, 320x200 can take 1.5 GB. The alternatives are wider counters, which change the cartridge's format and take more memory, or approximating such pixels unless they're protected.
 - **Should a scene be refused when its busiest frame is too hard to find?** It is, even if it has fewer histories than writes, and so plainly fits. It takes a contrived scene (see below). The alternative is to use an upper bound, and report "at most" so many writes.
-- **Should a mask that marks nothing be refused?** It's accepted without a word, though an empty `--protect` is refused. So black marks whose transparency was lost on export protect nothing.
 - **Should `compile` replace a file that only happens to begin with `STIL`?** It does, since that's how a damaged cartridge is known. So notes that begin "STILL LIFE" would be lost. Asking for the version byte too would save them, but not a cartridge that's damaged there.
 
 ## Rules that must always hold
@@ -16,6 +15,7 @@ These were decided here. The owner may want other answers.
 5. The report tells the truth: a pixel differs from what I drew exactly when the report lists its history.
 6. A damaged file gets a message and not a crash, and no output replaces one of my inputs.
 7. `compile` never destroys a file of mine that isn't a cartridge.
+8. If `compile` accepts a mask, that mask protects at least one pixel.
 
 ## Other rules
 - The loops are GIF layers of one scene, each with its own length and speed, and they compile to one cartridge.
@@ -34,6 +34,7 @@ These were decided here. The owner may want other answers.
 - A scene is refused if finding its busiest frame would mean searching over 2^27 frames. It takes something like four loops of over 100 frames, with unrelated lengths, that all overlap one another.
 - Protecting a pixel also keeps every other pixel with the same history exact.
 - A protected area that's empty or reaches outside the picture is refused, and not clipped.
+- A mask that marks no pixel gives exit 2, whatever else is protected. If it's also the wrong size, the message is about its size.
 - Approximations use only colors that the artist drew, and the same input always gives the same cartridge. They aren't the best possible, so a lower `--colors` or `--writes` sometimes looks better.
 - `play` needs `--frames` if the scene takes over 10,000 frames to repeat.
 - `demo` never replaces a file. If one of its three names is taken by anything but its own drawing, it writes nothing.

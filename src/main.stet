@@ -245,6 +245,7 @@ fn read_protection(scene: Scene, options: Compile) -> Protection {
   for file in options.mask {
     mask = read_layer(file)
     protection.add_mask(mask) catch e {
+      if e is :blank { stop(:bad_input, "{file.text()}: {e.message}") }
       stop(:bad_input, "{file.text()}: {e.message}, which is {size}")
     }
   }

@@ -21,6 +21,7 @@ pub type Protection {
 pub table BadMark | message: Str {
   outside         | "the area isn't inside the picture"
   wrong_size      | "a mask has to be the size of the picture"
+  blank           | "the mask marks no pixel"
 }
 
 pub fn Protection.new(width: Side, height: Side) -> Protection {
@@ -50,7 +51,11 @@ pub spec fn marks(mask: Layer, pixel: Int) -> Bool {
 }
 
 pub fn Protection.add_mask(edit self, mask: Layer) fails BadMark {
-  claim succeeds == (mask.width == @width and mask.height == @height)
+  claim succeeds
+    == (mask.width == @width
+      and mask.height == @height
+      and any pixel in 0..@pixels.size { marks(mask, pixel) })
+  claim if succeeds { @has_pixel_of(mask) }
   claim if succeeds {
     every pixel, is_marked in @pixels { is_marked == ((old @pixels)[pixel] or marks(mask, pixel)) }
   }
@@ -58,6 +63,7 @@ pub fn Protection.add_mask(edit self, mask: Layer) fails BadMark {
   if mask.width != @width or mask.height != @height { fail :wrong_size }
   unmarked = if mask.histories.any(inks => inks.has(clear)) { clear } else { 0x000000 }
   is_marked = mask.histories.map(inks => inks.any(ink => ink != unmarked))
+  if not mask.history_of.any(id => is_marked[id]) { fail :blank }
   for pixel, id in mask.history_of {
     if is_marked[id] { @pixels[pixel] = true }
   }

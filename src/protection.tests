@@ -25,5 +25,7 @@ test "an area marks just its own pixels" (left: u8, top: u8, width: u8, height: 
 test "a mask marks what it ever draws, which is black too if it has clear pixels" {
   expect masked([[clear, clear], [clear, 5], [0, 0]]) == [false, true, true]
   expect masked([[0, 0], [0, 5], [0xFFFFFF, 0xFFFFFF]]) == [false, true, true]
+  expect masked([[clear], [clear], [0]]) == [false, false, true]
+  expect masked([[clear], [clear], [clear]]) fails BadMark.blank
   expect masked([[1], [1]]) fails BadMark.wrong_size
 }
