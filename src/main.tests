@@ -351,6 +351,43 @@ test "a scene that's past the console's limits is refused" with scenarios {
   })
 }
 
+// Saves 37.gif to 53.gif, which have that many frames. Each of ten pixels shows two of them, and an
+// eleventh is still.
+fn write_five_loops() {
+  loops = [
+    (37, 0x7A3030, [0, 1, 2, 3]),
+    (41, 0x307A30, [0, 4, 5, 6]),
+    (43, 0x30307A, [1, 4, 7, 8]),
+    (47, 0x7A7A30, [2, 5, 7, 9]),
+    (53, 0x7A307A, [3, 6, 8, 9]),
+  ]
+
+  for (period, color, pixels) in loops {
+    var histories = List.filled(10, List.filled(period, Ink(clear)))
+    for n, pixel in pixels { histories[pixel][n + 1..].fill(Ink(color)) }
+    histories.push(List.filled(period, Ink(0x202020)))
+    write_file("{period}.gif", row(histories).gif())
+  }
+}
+
+fn too_long(pixel: Str, frame: Str, loops: Str) -> CommandResult {
+  limit = "takes more than 65,535 frames of {frame} to repeat, which is all that a counter holds"
+  message(1, "the pixel at {pixel} {limit}. It shows {loops}")
+}
+
+test "a pixel that takes too long to repeat is named, with its loops" with scenarios {
+  with_tool(() => {
+    write_five_loops()
+    expect run_command("compile 41.gif 43.gif 47.gif --at 0,2 --at 0,2 --at 2,2 -o c")
+      == too_long("4,2", "100 ms", "41.gif (4,100 ms), 43.gif (4,300 ms), 47.gif (4,700 ms)")
+
+    write_file("slow.gif", Sketch { ..row([[1, 1], [1, 2]]), delays: [65_533, 3] }.gif())
+    expect run_command("compile ./slow.gif --at 1000,7 -o c")
+      == too_long("1001,7", "10 ms", "./slow.gif (655,360 ms)")
+    expect read_file_bytes("c") is none
+  })
+}
+
 // Damage by chance never gets past the checksum, so this mends that.
 test "a forged cartridge is refused, or else it lists and plays" (at: u8, byte: u8) with scenarios {
   with_tool(() => {
