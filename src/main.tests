@@ -6,9 +6,10 @@ import crc
 import file_details
 import random { Rng }
 import ./canvas { Ink, clear }
+import ./history { shortest_loop }
 import ./sketches {
   Sketch, drawn_at, drawn_histories, plain_frame_time, plain_needs, plain_size, random_loop_time,
-  random_sketches, row,
+  random_long_sketches, random_sketches, row,
 }
 
 // wave.gif is three phases of one wave, and lamp.gif blinks red over the middle one.
@@ -385,6 +386,45 @@ test "a pixel that takes too long to repeat is named, with its loops" with scena
     expect run_command("compile ./slow.gif --at 1000,7 -o c")
       == too_long("1001,7", "10 ms", "./slow.gif (655,360 ms)")
     expect read_file_bytes("c") is none
+  })
+}
+
+fn line_up(loops: [List<Ink>]) -> Int {
+  var frames = 1
+  for inks in loops { frames *= inks.size / inks.size.gcd(frames) }
+  frames
+}
+
+// Plays them until they line up, looking for a frame in which they're all clear.
+fn always_cover(loops: [List<Ink>]) -> Bool {
+  for frame in 0..line_up(loops) {
+    if loops.all(inks => inks[frame % inks.size] == clear) { return false }
+  }
+
+  true
+}
+
+fn is_refused(drawn: [Sketch]) -> Bool {
+  _ = sketches.scene_of(drawn) catch _ { return true }
+  false
+}
+
+test "a refusal lists just the loops that change at its pixel and can be seen there" (seed: u32)
+    with scenarios {
+  var rng = random.new(seed), drawn = random_long_sketches(edit rng)
+  while not is_refused(drawn) { drawn = random_long_sketches(edit rng) }
+  frame_time = plain_frame_time(drawn)
+  with_tool(() => {
+    result = run_command(compile_command(drawn))
+    pixel = result.stderr.words().get(4) else panic("it names a pixel")
+    place = Position.read(pixel) else panic("{pixel} isn't a pixel")
+    inks = drawn.map(sketch => copy shortest_loop(sketch.inks_at(place.x, place.y, frame_time)))
+    shown = List
+      .filled_by(drawn.size, n => n)
+      .filter(n => inks[n].size > 1 and not always_cover(inks[n + 1..]))
+    names = shown.map(n => "{n}.gif ({(10 * drawn[n].delays.sum()).with_commas()} ms)")
+    expect result == too_long(pixel, "{10 * frame_time} ms", names.join(", "))
+    expect line_up(shown.map(n => inks[n])) > 65_535
   })
 }
 

@@ -80,6 +80,36 @@ fn random_delays(edit rng: Rng) -> List<Int> {
   delays
 }
 
+// Up to 7 small loops, of which some are long. Many of their pixels are clear in every other frame,
+// so that several loops may cover a pixel between them.
+pub fn random_long_sketches(edit rng: Rng) -> List<Sketch> {
+  List.filled_by(2 + rng.below(6), n => {
+    (width, height) = (1 + rng.below(2), 1 + rng.below(2))
+    delays = List.filled([1, 2, 2, 4, 257, 263, 514][rng.below(7)], [4, 4, 4, 8][rng.below(4)])
+    histories = List.filled_by(width * height, _ => {
+      (kind, phase) = (rng.below(8), rng.below(2))
+      List.filled_by(delays.size, frame => match kind {
+        0 => Ink(clear)
+        1 => Ink(1 + n + frame * phase)
+        2..=4 => Ink(if frame == phase { 1 + n } else { clear })
+        else => Ink(if frame % 2 == phase { 1 + n + frame } else { clear })
+      })
+    })
+
+    frames = List.filled_by(delays.size, frame => histories.map(inks => inks[frame]))
+    Sketch { left: u16(3 + rng.below(2)), top: 1, width, delays, frames }
+  })
+}
+
+// Its ink at a place in the picture, for each of the console's frames.
+pub fn Sketch.inks_at(self, x: Int, y: Int, frame_time: Int) -> List<Ink> {
+  (column, line) = (x - @left, y - @top)
+  if not (0 <= column < @width and 0 <= line < @height()) { return [clear] }
+  List.filled_by(@delays.sum().ceil_div(frame_time), frame => {
+    @frame_at(frame * frame_time)[line * @width + column]
+  })
+}
+
 // What the artist drew at a place and a time, in hundredths of a second.
 pub fn drawn_at(sketches: [Sketch], x: Int, y: Int, time: Int) -> u32 {
   var color: u32 = 0
