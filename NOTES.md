@@ -3,7 +3,6 @@
 ## Open questions
 These were decided here. The owner may want other answers.
 
-- **Should overlapping loops that take very long to line up be refused?** They are, even if the scene fits or nothing is protected, though SPEC.md has only "exact" and "approximated". It's easy to meet: 13 frames of rain at 70 ms, over the demo's sunset, line up after 109,200 frames, and a counter holds 65,535. Just under that limit, 320x200 can take 1.5 GB. The alternatives are wider counters, which change the cartridge's format and take more memory, or approximating such pixels unless they're protected.
 - **Should a scene be refused when its busiest frame is too hard to find?** It is, even if it has fewer histories than writes, and so plainly fits. It takes a contrived scene (see below). The alternative is to use an upper bound, and report "at most" so many writes.
 - **Should `compile` replace a file that only happens to begin with `STIL`?** It does, since that's how a damaged cartridge is known. So notes that begin "STILL LIFE" would be lost. Asking for the version byte too would save them, but not a cartridge that's damaged there.
 
@@ -30,7 +29,9 @@ These were decided here. The owner may want other answers.
 - A GIF's background color and repeat count are ignored. Where no loop has drawn, the screen is black.
 - The picture reaches from 0,0 to the furthest edge of any loop.
 - A pixel of one loop repeats as soon as its colors do, however the GIF's frames divide them. If that takes over 65,535 frames, the scene is refused, unless later loops always cover that pixel.
-- A pixel that shows several loops, through transparency, repeats when they line up. If that takes over 65,535 frames, the scene is refused.
+- A pixel that shows several loops, through transparency, repeats when they line up. If that takes over 65,535 frames, the scene is refused, even if nothing is protected, or if its colors happen to repeat sooner.
+- Either refusal gives exit 1, and names one such pixel, at its place in the picture, and the console's frame. It lists each loop that changes at that pixel, unless later loops always cover it there, alone or between them. They go backmost first, named as on the command line, each with the sum of its delays as they're played.
+- Turning clear counts as a change. If it would take a search of over 2^27 frames to tell whether later loops always cover a loop between them, it's listed.
 - A scene is refused if finding its busiest frame would mean searching over 2^27 frames. It takes something like four loops of over 100 frames, with unrelated lengths, that all overlap one another.
 - Protecting a pixel also keeps every other pixel with the same history exact.
 - A protected area that's empty or reaches outside the picture is refused, and not clipped.

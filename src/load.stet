@@ -9,7 +9,7 @@ import ./history { Frame, common_period }
 import ./program { Schedule }
 
 // The most frames that we'll look through for the busiest one.
-const max_search = 1 << 27
+pub const max_search = 1 << 27
 
 // Many loops of unrelated lengths overlap one another, so that search would be too long.
 pub data Tangled {}
@@ -63,6 +63,14 @@ pub fn Load.add(edit self, schedule: Schedule) {
 
   edit writes = @tables.get_or_insert_by(schedule.size, () => List.filled(schedule.size, 0))
   count_changes(edit writes, schedule)
+}
+
+// Adds a write in each of a loop's frames that's marked.
+pub fn Load.add_frames(edit self, is_marked: [Bool]) {
+  require is_marked.size > 0
+
+  edit writes = @tables.get_or_insert_by(is_marked.size, () => List.filled(is_marked.size, 0))
+  for frame in 0..is_marked.size { writes[frame] += Int(is_marked[frame]) }
 }
 
 fn count_changes(edit writes: [Int], schedule: Schedule) {

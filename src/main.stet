@@ -2,6 +2,7 @@
 import cli
 import io
 import system
+import ./blame
 import ./canvas { Area }
 import ./cartridge { Cartridge, WriteBudget }
 import ./compiler { Limits, PaletteSize }
@@ -212,8 +213,13 @@ fn read_loops(files: Loops, positions: [Position]) -> List<Placed> {
 }
 
 // It takes the loops so that they're freed before compiling, which needs the memory.
-fn scene_of(take loops: List<Placed>) -> Scene {
-  Scene.of(loops) catch e { stop(:cannot_compile, e.message) }
+fn scene_of(take loops: List<Placed>, files: Loops) -> Scene {
+  Scene.of(loops) catch e {
+    stop(:cannot_compile, match e {
+      :picture => "the loops reach past the console's largest picture, which is 4096 pixels a side"
+      :history(pixel) => blame.describe(pixel, loops, files.map(file => "{file.text()}"))
+    })
+  }
 }
 
 fn read_protection(scene: Scene, options: Compile) -> Protection {
@@ -286,7 +292,7 @@ fn run_compile(loops: Loops, options: Compile) {
   refuse_to_destroy(options.out.path())
   placed = read_loops(loops, options.at)
   spec drawn = placed
-  scene = scene_of(placed)
+  scene = scene_of(placed, loops)
   limits = Limits { entries: options.colors, writes: options.writes }
   protection = read_protection(scene, options)
   compiled = compiler.compile(scene, protection.pixels, limits) catch e {

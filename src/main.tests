@@ -334,8 +334,10 @@ test "bad input is refused" with scenarios {
 
 test "a scene that's past the console's limits is refused" with scenarios {
   with_tool(() => {
-    expect run_command("compile wave.gif --at 0,4096 -o c")
-      == message(1, scene.TooLarge.picture.message)
+    expect run_command("compile wave.gif --at 0,4096 -o c") == message(
+      1,
+      "the loops reach past the console's largest picture, which is 4096 pixels a side",
+    )
 
     // Each pixel blinks with two of four loops.
     var command = "compile -o c"
@@ -409,22 +411,28 @@ fn is_refused(drawn: [Sketch]) -> Bool {
   false
 }
 
+fn check_refusal(drawn: [Sketch]) {
+  result = run_command(compile_command(drawn))
+  pixel = result.stderr.words().get(4) else panic("it names a pixel")
+  place = Position.read(pixel) else panic("{pixel} isn't a pixel")
+  frame_time = plain_frame_time(drawn)
+  inks = drawn.map(sketch => copy shortest_loop(sketch.inks_at(place.x, place.y, frame_time)))
+  shown = List
+    .filled_by(drawn.size, n => n)
+    .filter(n => inks[n].size > 1 and not always_cover(inks[n + 1..]))
+  names = shown.map(n => "{n}.gif ({(10 * drawn[n].delays.sum()).with_commas()} ms)")
+  expect result == too_long(pixel, "{10 * frame_time} ms", names.join(", "))
+  expect line_up(shown.map(n => inks[n])) > 65_535
+}
+
 test "a refusal lists just the loops that change at its pixel and can be seen there" (seed: u32)
     with scenarios {
-  var rng = random.new(seed), drawn = random_long_sketches(edit rng)
-  while not is_refused(drawn) { drawn = random_long_sketches(edit rng) }
-  frame_time = plain_frame_time(drawn)
+  var rng = random.new(seed)
   with_tool(() => {
-    result = run_command(compile_command(drawn))
-    pixel = result.stderr.words().get(4) else panic("it names a pixel")
-    place = Position.read(pixel) else panic("{pixel} isn't a pixel")
-    inks = drawn.map(sketch => copy shortest_loop(sketch.inks_at(place.x, place.y, frame_time)))
-    shown = List
-      .filled_by(drawn.size, n => n)
-      .filter(n => inks[n].size > 1 and not always_cover(inks[n + 1..]))
-    names = shown.map(n => "{n}.gif ({(10 * drawn[n].delays.sum()).with_commas()} ms)")
-    expect result == too_long(pixel, "{10 * frame_time} ms", names.join(", "))
-    expect line_up(shown.map(n => inks[n])) > 65_535
+    for _ in 0..30 {
+      drawn = random_long_sketches(edit rng)
+      if is_refused(drawn) { check_refusal(drawn) }
+    }
   })
 }
 

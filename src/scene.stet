@@ -22,10 +22,13 @@ pub data Scene {
   history_of: List<u32>,      // for each pixel
 } where history_of.size == width * height, every id in history_of { id < histories.size }
 
-pub table TooLarge | message: Str {
-  picture          | "the loops reach past the console's largest picture, which is 4096 pixels a side"
-  history          | "a pixel takes more than 65,535 frames to repeat, which is all that a counter holds"
-}
+// A pixel that takes more of the console's frames to repeat than a counter holds.
+pub data LongPixel { x: Int, y: Int, frame_time: FrameTime }
+
+pub type TooLarge = picture | history(LongPixel)
+
+// The same, from the steps that don't know which pixel they're working on.
+data TooLong {}
 
 // Where no loop has drawn, the screen is this color.
 const backdrop = 0x000000
@@ -214,7 +217,9 @@ fn Stack.put_behind(edit self, placed: Placed, frame_time: FrameTime) fails TooL
 
       @history_of[start + x] = stacked.get_or_insert_by((front, back), () => {
         add_over(edit @histories, front, layer.histories[back], layer.delays, frame_time)
-      })
+      }) catch _ {
+        fail :history(LongPixel { x: placed.left + x, y: placed.top + y, frame_time })
+      }
     }
   }
 }
@@ -226,7 +231,7 @@ fn add_over(
   inks: [Ink],
   delays: [FrameTime],
   frame_time: FrameTime,
-) -> u32 fails TooLarge {
+) -> u32 fails TooLong {
   proved require front < histories.size and are_histories(histories)
   proved require inks.size == delays.size > 0 and keeps_time(delays, frame_time)
   claim are_histories(histories) and has_grown(old histories, histories)
@@ -304,7 +309,7 @@ fn into_keys(take histories: Map<Schedule, Bool>) -> List<Schedule> {
 data Hold { ink: Ink, frames: Size }
 
 // Holds each of a loop's inks for as many of the console's frames as its delay takes.
-fn in_frames(inks: [Ink], delays: [FrameTime], frame_time: FrameTime) -> List<Ink> fails TooLarge {
+fn in_frames(inks: [Ink], delays: [FrameTime], frame_time: FrameTime) -> List<Ink> fails TooLong {
   proved require inks.size == delays.size > 0 and keeps_time(delays, frame_time)
   claim if succeeds {
     result.size > 0 and keeps_up_with(result, timeline(inks, delays), frame_time)
@@ -323,7 +328,7 @@ fn in_frames(inks: [Ink], delays: [FrameTime], frame_time: FrameTime) -> List<In
 }
 
 // Cuts the loop short first, since the whole of it may be too long for a counter.
-fn shortest_held(take holds: List<Hold>) -> List<Ink> fails TooLarge {
+fn shortest_held(take holds: List<Hold>) -> List<Ink> fails TooLong {
   proved require expanded(holds).size > 0
   claim if succeeds {
     result.size > 0 and always_agree(result, expanded(old holds))
@@ -353,12 +358,12 @@ fn join_ends(edit holds: List<Hold>) -> Size {
   first.frames
 }
 
-fn expand(holds: [Hold]) -> List<Ink> fails TooLarge {
+fn expand(holds: [Hold]) -> List<Ink> fails TooLong {
   claim if succeeds { result == expanded(holds) }
 
   var held = List<Ink>()
   for hold in holds {
-    if held.size + hold.frames > max_period { fail :history }
+    if held.size + hold.frames > max_period { fail TooLong {} }
     held.grow_by(hold.frames, hold.ink)
   }
 
@@ -392,13 +397,13 @@ fn holds_of(inks: [Ink], delays: [FrameTime], frame_time: FrameTime) -> List<Hol
   holds
 }
 
-fn over(front: [Ink], back: [Ink]) -> List<Ink> fails TooLarge {
+fn over(front: [Ink], back: [Ink]) -> List<Ink> fails TooLong {
   proved require front.size > 0 and back.size > 0
   claim if succeeds { result.size > 0 and is_over(result, front, back, 1) }
 
   if front == [clear] { return back }
-  some(period) = common_period(front.size, back.size) else fail :history
-  if period > max_period { fail :history }
+  some(period) = common_period(front.size, back.size) else fail TooLong {}
+  if period > max_period { fail TooLong {} }
 
   inks = List.filled_by(period, frame => {
     ink = front[frame % front.size]

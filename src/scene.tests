@@ -47,7 +47,7 @@ test "a pixel's loop is as long as it takes to repeat, however the GIF's frames 
   expect timed([1, 2, 1, 2, 1], [2, 20_000, 20_001, 20_000, 19_999]).histories
     == [colors[19_999..] + colors[..19_999]]
   expect timed([1, 2], [65_533, 2]).histories[0].size == max_period
-  expect timed([1, 2], [65_533, 3]) fails TooLarge.history
+  expect timed([1, 2], [65_533, 3]) fails TooLarge.history(LongPixel { x: 0, y: 0, frame_time: 1 })
 }
 
 fn blink(period: Size, otherwise: Ink) -> Sketch {
@@ -60,7 +60,7 @@ test "only a pixel that shows two loops has to wait for both" {
     == [256, 257]
   expect scene_of([slow, blink(257, 1)]).histories[0].size == 257
   expect scene_of([blink(255, clear), slower]).histories[0].size == max_period
-  expect scene_of([slow, slower]) fails TooLarge.history
+  expect scene_of([slow, slower]) fails TooLarge.history(LongPixel { x: 0, y: 0, frame_time: 10 })
 }
 
 test "a loop can't be placed off the largest picture" {

@@ -80,24 +80,26 @@ fn random_delays(edit rng: Rng) -> List<Int> {
   delays
 }
 
-// Up to 7 small loops, of which some are long. Many of their pixels are clear in every other frame,
-// so that several loops may cover a pixel between them.
+// Up to 10 small loops, of which the front ones tend to be long. Many of their pixels are clear in
+// every other frame, so that several loops may cover a pixel between them.
 pub fn random_long_sketches(edit rng: Rng) -> List<Sketch> {
-  List.filled_by(2 + rng.below(6), n => {
+  count = 2 + rng.below(9)
+  List.filled_by(count, n => {
     (width, height) = (1 + rng.below(2), 1 + rng.below(2))
-    delays = List.filled([1, 2, 2, 4, 257, 263, 514][rng.below(7)], [4, 4, 4, 8][rng.below(4)])
+    lengths = if n < count - 3 { [1, 2, 2, 2, 4, 514] } else { [2, 257, 257, 263, 263, 514] }
+    delays = List.filled(lengths[rng.below(6)], if rng.below(6) == 0 { 8 } else { 4 })
     histories = List.filled_by(width * height, _ => {
       (kind, phase) = (rng.below(8), rng.below(2))
       List.filled_by(delays.size, frame => match kind {
         0 => Ink(clear)
         1 => Ink(1 + n + frame * phase)
-        2..=4 => Ink(if frame == phase { 1 + n } else { clear })
+        2 | 3 => Ink(if frame == phase { 1 + n } else { clear })
         else => Ink(if frame % 2 == phase { 1 + n + frame } else { clear })
       })
     })
 
     frames = List.filled_by(delays.size, frame => histories.map(inks => inks[frame]))
-    Sketch { left: u16(3 + rng.below(2)), top: 1, width, delays, frames }
+    Sketch { left: u16(5 - width), top: u16(3 - height), width, delays, frames }
   })
 }
 

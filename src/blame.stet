@@ -1,0 +1,85 @@
+// Tells the artist which loops to redraw when a pixel takes too long to repeat.
+import ./canvas { Ink, clear }
+import ./load { Load, Tangled, max_search }
+import ./program { max_period }
+import ./scene { LongPixel, Placed }
+
+// What the nth loop has at the pixel. The delays are in the console's frames.
+data Changing { n: Size, inks: List<Ink>, delays: List<Int>, length: Int }
+
+pub fn describe(pixel: LongPixel, loops: [Placed], names: [Text]) -> Text {
+  require names.size == loops.size
+
+  shown = shown_at(pixel, loops).map(n => "{names[n]} ({in_ms(loops[n].layer.delays.sum())})")
+  "the pixel at {pixel.x},{pixel.y} takes more than {max_period.with_commas()} frames "
+    + "of {in_ms(pixel.frame_time)} to repeat, which is all that a counter holds. "
+    + "It shows {shown.join(", ")}"
+}
+
+fn in_ms(hundredths: Int) -> Text { "{(10 * hundredths).with_commas()} ms" }
+
+// The loops that change at the pixel and aren't always covered there, the backmost first.
+fn shown_at(pixel: LongPixel, loops: [Placed]) -> List<Size> {
+  var changing = List<Changing>()
+  for n, placed in reverse loops {
+    layer = placed.layer
+    (column, row) = (pixel.x - placed.left, pixel.y - placed.top)
+    if not (0 <= column < layer.width and 0 <= row < layer.height) { continue }
+
+    inks = layer.histories[layer.history_of[row * layer.width + column]]
+    if inks.any(ink => ink != inks[0]) {
+      delays = layer.delays.map(delay => delay / pixel.frame_time)
+      changing.push(Changing { n, inks, delays, length: delays.sum() })
+    }
+
+    if not inks.has(clear) { break }
+  }
+
+  // Loops that are each clear at times may still cover the pixel between them. If it's too hard to
+  // find whether they do, the rest are all listed.
+  places = List.filled_by(changing.size, place => place)
+  seen = places.partition_point(place => are_ever_clear(changing[..place]) catch _ { false })
+  is_hidden = seen < changing.size and not (are_ever_clear(changing[..seen]) catch _ { true })
+  if is_hidden { changing.truncate(seen) }
+  changing.map(each => each.n).reversed()
+}
+
+// Whether there's a frame in which they're all clear. They may not line up for billions of frames,
+// so this counts being clear as a write, and asks for the busiest frame.
+fn are_ever_clear(loops: [Changing]) -> Bool fails Tangled {
+  var gaps = Load.of([])
+  for n, each in loops {
+    period = shared_period(loops, n)
+    if period > max_search { fail Tangled {} }
+    gaps.add_frames(clear_frames(each, period))
+  }
+
+  gaps.peak() == loops.size
+}
+
+// Frames of the nth loop that are this far apart meet the same frames of the others, sooner or
+// later. So a loop of an unrelated length, however long, needs a table of only one frame.
+fn shared_period(loops: [Changing], n: Size) -> Int {
+  var period = 1
+  for other, each in loops {
+    if other == n { continue }
+    shared = each.length.gcd(loops[n].length)
+    period *= shared / shared.gcd(period)
+  }
+
+  period
+}
+
+// For each frame of a period that divides the loop's length, whether the loop is ever clear in it.
+fn clear_frames(changing: Changing, period: Int) -> List<Bool> {
+  var is_clear = List.filled(period, false), start = 0
+  for n, delay in changing.delays {
+    if changing.inks[n] == clear {
+      for frame in start..start + min(delay, period) { is_clear[frame % period] = true }
+    }
+
+    start += delay
+  }
+
+  is_clear
+}
