@@ -373,6 +373,32 @@ fn write_five_loops() {
   }
 }
 
+test "a scene that plainly fits compiles, though its busiest frame can't be found" with scenarios {
+  marks = each("", " --protect 0,0,11,1")
+  with_tool(() => {
+    write_five_loops()
+    command = "compile 37.gif 41.gif 43.gif 47.gif 53.gif{marks}"
+    expect run_command("{command} --writes 10 -o c") == CommandResult {
+      stdout: """
+        picture    11x1, 100 ms a frame, repeating after 162,490,421 frames
+        histories  11, with at most 10 changing in one frame
+        palette    11 of 256 entries, with at most 10 of 10 writes in one frame
+        program    3,377 bytes, with 10 counters and 0 shifted copies
+
+        Every frame matches the original exactly.
+
+        """,
+    }
+
+    for limit in ["--writes 9", "--colors 10"] {
+      expect run_command("{command} {limit} -o d")
+        == message(1, "too many loops of unrelated lengths overlap to find the busiest frame")
+    }
+
+    expect read_file_bytes("d") is none
+  })
+}
+
 fn too_long(pixel: Str, frame: Str, loops: Str) -> CommandResult {
   limit = "takes more than 65,535 frames of {frame} to repeat, which is all that a counter holds"
   message(1, "the pixel at {pixel} {limit}. It shows {loops}")
