@@ -33,6 +33,12 @@ pub spec fn have_room(histories: [Schedule], limits: Limits) -> Bool {
   histories.size <= limits.entries and load.keep_to(histories, limits.writes)
 }
 
+// There's an entry for each, and a write for each that ever changes.
+spec fn plainly_fit(histories: [Schedule], limits: Limits) -> Bool {
+  histories.size <= limits.entries
+    and histories.count(colors => load.ever_changes(colors)) <= limits.writes
+}
+
 pub fn Needs.of(histories: [Schedule]) -> Needs {
   claim if succeeds { result.are_needed_by(histories) }
 
@@ -85,6 +91,11 @@ pub fn compile(scene: Scene, is_protected: [Bool], limits: Limits) -> Compiled {
   }
 
   claim if succeeds { result.needs.are_needed_by(scene.histories) }
+
+  // A scene that plainly fits is never refused at all, and plays exactly.
+  claim if plainly_fit(scene.histories, limits) {
+    succeeds and every pixel in 0..is_protected.size { is_faithful(result.cartridge, scene, pixel) }
+  }
 
   // A scene that fits is never refused for what's protected in it.
   claim if have_room(scene.histories, limits) { succeeds or fails load.Tangled }

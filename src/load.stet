@@ -20,6 +20,10 @@ pub spec fn changes_in(schedule: Schedule, frame: Int) -> Bool {
     and schedule[frame % schedule.size] != schedule[(frame + schedule.size - 1) % schedule.size]
 }
 
+pub spec fn ever_changes(schedule: Schedule) -> Bool {
+  any color in schedule { color != schedule[0] }
+}
+
 pub spec fn writes_in(schedules: [Schedule], frame: Int) -> Int {
   schedules.count(schedule => changes_in(schedule, frame))
 }
