@@ -3,7 +3,6 @@
 ## Open questions
 These were decided here. The owner may want other answers.
 
-- **Should a scene be refused when its busiest frame is too hard to find?** It is, even if it has fewer histories than writes, and so plainly fits. It takes a contrived scene (see below). The alternative is to use an upper bound, and report "at most" so many writes.
 - **Should `compile` replace a file that only happens to begin with `STIL`?** It does, since that's how a damaged cartridge is known. So notes that begin "STILL LIFE" would be lost. Asking for the version byte too would save them, but not a cartridge that's damaged there.
 
 ## Rules that must always hold
@@ -15,6 +14,7 @@ These were decided here. The owner may want other answers.
 6. A damaged file gets a message and not a crash, and no output replaces one of my inputs.
 7. `compile` never destroys a file of mine that isn't a cartridge.
 8. If `compile` accepts a mask, that mask protects at least one pixel.
+9. A scene within the console's limits, with an entry for each history and a write for each that ever changes, always compiles, and plays exactly.
 
 ## Other rules
 - The loops are GIF layers of one scene, each with its own length and speed, and they compile to one cartridge.
@@ -32,7 +32,8 @@ These were decided here. The owner may want other answers.
 - A pixel that shows several loops, through transparency, repeats when they line up. If that takes over 65,535 frames, the scene is refused, even if nothing is protected, or if its colors happen to repeat sooner.
 - Either refusal gives exit 1, and names one such pixel, at its place in the picture, and the console's frame. It lists each loop that changes at that pixel, unless later loops always cover it there, alone or between them. They go backmost first, named as on the command line, each with the sum of its delays as they're played.
 - Turning clear counts as a change. If it would take a search of over 2^27 frames to tell whether later loops always cover a loop between them, it's listed.
-- A scene is refused if finding its busiest frame would mean searching over 2^27 frames. It takes something like four loops of over 100 frames, with unrelated lengths, that all overlap one another.
+- Where finding the busiest frame would mean searching over 2^27 frames, each history that ever changes counts as one write. If the scene fits by that count, it compiles exactly, whatever is protected, and the report says "at most" for "up to" in both lines. If not, it's refused with exit 1.
+- A scene that doesn't fit is also refused if the busiest frame of its protected areas, or of its approximation, is that hard to find.
 - Protecting a pixel also keeps every other pixel with the same history exact.
 - A protected area that's empty or reaches outside the picture is refused, and not clipped.
 - A mask that marks no pixel gives exit 2, whatever else is protected. If it's also the wrong size, the message is about its size.

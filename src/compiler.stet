@@ -1,7 +1,7 @@
 // Compiles a scene to a cartridge.
 import ./cartridge { Cartridge, WriteBudget }
 import ./history { Frame }
-import ./linker
+import ./linker { Linked }
 import ./load
 import ./merging { Use }
 import ./program {
@@ -14,7 +14,11 @@ pub type PaletteSize = Int where 1 <= it <= max_entries
 pub data Limits { entries: PaletteSize, writes: WriteBudget }
 
 // What it takes to show some histories exactly: an entry each, and the writes in the busiest frame.
-pub data Needs { entries: Size, writes: Size }
+pub data Needs {
+  entries: Size,
+  writes: Size,
+  is_bound: Bool = false,  // that frame was too hard to find, so it may take fewer writes
+}
 
 pub Needs is Shown {
   fn text(self) -> Text {
@@ -40,9 +44,22 @@ spec fn plainly_fit(histories: [Schedule], limits: Limits) -> Bool {
 }
 
 pub fn Needs.of(histories: [Schedule]) -> Needs {
-  claim if succeeds { result.are_needed_by(histories) }
+  claim if succeeds { not result.is_bound and result.are_needed_by(histories) }
 
   Needs { entries: histories.size, writes: load.peak_of(histories) }
+}
+
+// A bound will do if it shows that the histories fit. It can't show that they don't.
+fn Needs.exact_or_within(histories: [Schedule], limits: Limits) -> Needs {
+  claim if plainly_fit(histories, limits) { succeeds and result.fit(limits) }
+
+  spec enough = load.bound_of(histories)
+  prove load.keep_to(histories, enough)
+  Needs.of(histories) catch e {
+    bound = Needs { entries: histories.size, writes: load.bound_of(histories), is_bound: true }
+    if not bound.fit(limits) { fail e }
+    bound
+  }
 }
 
 pub fn Needs.fit(self, limits: Limits) -> Bool {
@@ -53,7 +70,7 @@ pub fn Needs.fit(self, limits: Limits) -> Bool {
 pub data Compiled {
   cartridge: Cartridge,
   needs: Needs,       // what the whole scene would take
-  peak_writes: Size,  // what the cartridge does take
+  peak_writes: Size,  // what the cartridge does take, which is a bound if `needs` is
   uses: List<Use>,
   entry_of: List<u8>,
   is_exact: List<Bool>,
@@ -90,7 +107,13 @@ pub fn compile(scene: Scene, is_protected: [Bool], limits: Limits) -> Compiled {
     }
   }
 
-  claim if succeeds { result.needs.are_needed_by(scene.histories) }
+  // The count of writes is exact, or else it says that it has one for each history that changes.
+  claim if succeeds and not result.needs.is_bound { result.needs.are_needed_by(scene.histories) }
+  claim if succeeds and result.needs.is_bound {
+    plainly_fit(scene.histories, limits)
+      and result.needs.entries == scene.histories.size
+      and result.needs.writes == scene.histories.count(colors => load.ever_changes(colors))
+  }
 
   // A scene that plainly fits is never refused at all, and plays exactly.
   claim if plainly_fit(scene.histories, limits) {
@@ -112,18 +135,23 @@ pub fn compile(scene: Scene, is_protected: [Bool], limits: Limits) -> Compiled {
   // So the console never has a late write with it, by a claim of Machine's.
   claim if succeeds { keeps_to_budget(result.cartridge.program, limits.writes) }
 
-  needs = Needs.of(scene.histories)
+  needs = Needs.exact_or_within(scene.histories, limits)
+  fits = needs.fit(limits)
   uses = uses_of(scene, is_protected)
-  (program, entry_of) = plan(scene.histories, uses, limits)
+  Linked { program, entry_of } = if fits {
+    linker.link(scene.histories)
+  } else {
+    approximate(scene.histories, uses, limits)
+  }
+
   is_exact =
     List.filled_by(scene.histories.size, id => program.shows(entry_of[id], scene.histories[id]))
-  peak_writes = peak_writes_of(program)
+  peak_writes = peak_writes_of(program, fits)
 
   if program.taps.size > limits.entries or peak_writes > limits.writes {
     panic("the program is over its limits")
   }
 
-  fits = needs.fit(limits)
   for pixel, id in scene.history_of {
     if (fits or is_protected[pixel]) and not is_exact[id] { panic("a promised pixel isn't exact") }
   }
@@ -140,11 +168,16 @@ pub fn compile(scene: Scene, is_protected: [Bool], limits: Limits) -> Compiled {
   Compiled { cartridge, needs, peak_writes, uses, entry_of, is_exact }
 }
 
-fn peak_writes_of(program: Program) -> Int {
+// If the scene fits, the program shows just its histories, and is as hard to count as they are.
+fn peak_writes_of(program: Program, fits: Bool) -> Int {
   claim if succeeds { keeps_to_budget(program, result) }
 
   tracks = program.tracks()
-  peak = load.peak_of(tracks)
+  peak = load.peak_of(tracks) catch e {
+    if not fits { fail e }
+    load.bound_of(tracks)
+  }
+
   prove every frame: Frame {
     differences(scheduled(program, frame.number), scheduled(program, frame.number + 1)) <= peak
   } by {
@@ -177,18 +210,12 @@ fn uses_of(scene: Scene, is_protected: [Bool]) -> List<Use> {
   uses
 }
 
-// Returns the program, and the entry that shows each history.
-fn plan(histories: [Schedule], uses: [Use], limits: Limits) -> (Program, List<u8>) {
+// Returns the program for a scene that doesn't fit, and the entry that shows each history.
+fn approximate(histories: [Schedule], uses: [Use], limits: Limits) -> Linked {
   require uses.size == histories.size
-  claim if have_room(histories, limits) { succeeds or fails load.Tangled }
 
   var protected = List<Schedule>()
   for id, use in uses {
-    invariant protected.size <= id
-    invariant every frame: Frame {
-      load.writes_in(protected, frame.number) <= load.writes_in(histories[..id], frame.number)
-    }
-
     if use.is_protected { protected.push(histories[id]) }
   }
 
@@ -210,5 +237,5 @@ fn plan(histories: [Schedule], uses: [Use], limits: Limits) -> (Program, List<u8
   })
 
   linked = linker.link(tracks.keys())
-  (linked.program, track_of.map(track => linked.entry_of[track]))
+  Linked { program: linked.program, entry_of: track_of.map(track => linked.entry_of[track]) }
 }

@@ -1,5 +1,6 @@
 import random
 import ./canvas { Ink }
+import ./program { Color }
 import ./sketches { drawn_histories, plain_needs, played_histories, random_sketches, row, scene_of }
 
 test "a scene that only just fits plays exactly" (seed: u32) {
@@ -15,6 +16,37 @@ test "a scene that only just fits plays exactly" (seed: u32) {
 
   expect compiled.needs == needs
   expect played_histories(compiled.cartridge) == original
+}
+
+test "a tangled scene compiles just if it has a write for each history that changes" (seed: u32) {
+  var rng = random.new(seed)
+  var lengths = List.filled(rng.below(4), 1) + List.filled_by(rng.below(4), _ => 2 + rng.below(9))
+  for (a, b) in [(107, 109), (107, 113), (107, 127), (109, 113), (109, 127), (113, 127)] {
+    lengths.push(a * b)
+  }
+
+  rng.shuffle(edit lengths)
+  histories: List<Schedule> = List.filled_by(lengths.size, id => {
+    flash = rng.below(lengths[id])
+    List.filled_by(lengths[id], frame => Color(if frame == flash { 1 + id } else { 0 }))
+  })
+
+  width = histories.size
+  history_of = List.filled_by(width, id => u32(id))
+  scene = Scene { width, height: 1, frame_time: 4, histories, history_of }
+  is_protected = histories.map(_ => rng.below(3) > 0)
+  writes = lengths.count(length => length > 1)
+  expect compile(scene, is_protected, Limits { entries: width - 1, writes }) fails load.Tangled
+  expect compile(scene, is_protected, Limits {
+    entries: width,
+    writes: writes - 1,
+  }) fails load.Tangled
+
+  compiled = compile(scene, is_protected, Limits { entries: width, writes: writes + rng.below(2) })
+  expect compiled.needs == Needs { entries: width, writes, is_bound: true }
+  expect compiled.peak_writes == writes
+  tracks = compiled.cartridge.program.tracks()
+  expect compiled.cartridge.picture.map(entry => tracks[entry]) == histories
 }
 
 test "256 phases of one wave fill the palette, and share one counter" {

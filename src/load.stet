@@ -42,6 +42,14 @@ pub fn peak_of(schedules: [Schedule]) -> Int {
   Load.of(schedules).peak()
 }
 
+// A bound on that, which takes no search: one write for each schedule that ever changes.
+pub fn bound_of(schedules: [Schedule]) -> Size {
+  claim result == schedules.count(schedule => ever_changes(schedule))
+  claim keep_to(schedules, result)
+
+  schedules.count(schedule => schedule.any(color => color != schedule[0]))
+}
+
 // Schedules of one length share a table, which has their writes for each of its frames.
 pub type Load { tables: Map<Int, List<Int>> = Map() }
   claim every size, writes in @tables { writes.size == size }

@@ -348,9 +348,10 @@ test "a scene that's past the console's limits is refused" with scenarios {
       command.add(" {period}.gif")
     }
 
-    expect run_command(command)
+    expect run_command("{command} --writes 5")
       == message(1, "too many loops of unrelated lengths overlap to find the busiest frame")
     expect read_file_bytes("c") is none
+    expect run_command(command).stdout.contains("with at most 6 of 128 writes")
   })
 }
 

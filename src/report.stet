@@ -23,12 +23,13 @@ pub fn describe(scene: Scene, compiled: Compiled, limits: Limits, lists_all: Boo
   size = rom.encode_program(program).size.with_noun("byte", "bytes")
   counters = program.schedules.count(ring => ring.size > 1).with_noun("counter", "counters")
   copies = (program.taps.size - program.schedules.size).with_noun("shifted copy", "shifted copies")
+  up_to = if needs.is_bound { "at most" } else { "up to" }
 
   var text = "picture    {scene.width}x{scene.height}, {10 * scene.frame_time} ms a frame, "
   text.add("repeating after {period}\n")
-  text.add("histories  {needs.entries}, with up to {needs.writes} changing in one frame\n")
+  text.add("histories  {needs.entries}, with {up_to} {needs.writes} changing in one frame\n")
   text.add("palette    {program.taps.size} of {limits.entries} entries, ")
-  text.add("with up to {compiled.peak_writes} of {limits.writes} writes in one frame\n")
+  text.add("with {up_to} {compiled.peak_writes} of {limits.writes} writes in one frame\n")
   text.add("program    {size}, with {counters} and {copies}\n\n")
   text + verdict(scene, compiled, lists_all)
 }
