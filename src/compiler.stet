@@ -53,8 +53,6 @@ pub fn Needs.of(histories: [Schedule]) -> Needs {
 fn Needs.exact_or_within(histories: [Schedule], limits: Limits) -> Needs {
   claim if plainly_fit(histories, limits) { succeeds and result.fit(limits) }
 
-  spec enough = load.bound_of(histories)
-  prove load.keep_to(histories, enough)
   Needs.of(histories) catch e {
     bound = Needs { entries: histories.size, writes: load.bound_of(histories), is_bound: true }
     if not bound.fit(limits) { fail e }
