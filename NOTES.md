@@ -4,6 +4,7 @@
 These were decided here. The owner may want other answers.
 
 - **Should `compile` replace a file that only happens to begin with `STIL`?** It does, since that's how a damaged cartridge is known. So notes that begin "STILL LIFE" would be lost. Asking for the version byte too would save them, but not a cartridge that's damaged there.
+- **Is a pixel past the counter's limit if its loops take too long to line up, but its colors happen to repeat sooner?** It is, as it always was. So two loops of 256 and 257 frames that only blink black over black are refused, with a message that says that their pixel takes too long to repeat. The alternative is to unroll such pixels past the limit, to see.
 
 ## Rules that must always hold
 1. The picture never changes while it plays. Only the palette does.
@@ -29,7 +30,7 @@ These were decided here. The owner may want other answers.
 - A GIF's background color and repeat count are ignored. Where no loop has drawn, the screen is black.
 - The picture reaches from 0,0 to the furthest edge of any loop.
 - A pixel of one loop repeats as soon as its colors do, however the GIF's frames divide them. If that takes over 65,535 frames, the scene is refused, unless later loops always cover that pixel.
-- A pixel that shows several loops, through transparency, repeats when they line up. If that takes over 65,535 frames, the scene is refused, even if nothing is protected, or if its colors happen to repeat sooner.
+- A pixel that shows several loops, through transparency, repeats when they line up. If that takes over 65,535 frames, the scene is refused, even if nothing is protected.
 - Either refusal gives exit 1, and names one such pixel, at its place in the picture, and the console's frame. It lists each loop that changes at that pixel, unless later loops always cover it there, alone or between them. They go backmost first, named as on the command line, each with the sum of its delays as they're played.
 - Turning clear counts as a change. If it would take a search of over 2^27 frames to tell whether later loops always cover a loop between them, it's listed.
 - Where finding the busiest frame would mean searching over 2^27 frames, each history that ever changes counts as one write. If the scene fits by that count, it compiles exactly, whatever is protected, and the report says "at most" for "up to" in both lines. If not, it's refused with exit 1.
