@@ -3,8 +3,8 @@
 ## Open questions
 These were decided here. The owner may want other answers.
 
-- **Should `compile` replace a file that only happens to begin with `STIL`?** It does, since that's how a damaged cartridge is known. So notes that begin "STILL LIFE" would be lost. Asking for the version byte too would save them, but not a cartridge that's damaged there.
-- **Is a pixel past the counter's limit if its loops take too long to line up, but its colors happen to repeat sooner?** It is, as it always was. So two loops of 256 and 257 frames that only blink black over black are refused, with a message that says that their pixel takes too long to repeat. The alternative is to unroll such pixels past the limit, to see.
+- **Should a played GIF show a frame that was retimed to 10 ms?** It may not. The cartridge and `--ppm` have every frame, but browsers hold a 10 ms picture for 100, so `play` keeps the time, skips some such frames, and warns as it always has. The alternative is to show them all, and play slow. A `--frame` of 20 or more avoids it.
+- **Is a `--length` such as 75 ignored for a one-frame loop?** It isn't: it's no MS at all, so it's refused as a misuse of the option. Any well-formed one is ignored.
 
 ## Rules that must always hold
 1. The picture never changes while it plays. Only the palette does.
@@ -16,22 +16,32 @@ These were decided here. The owner may want other answers.
 7. `compile` never destroys a file of mine that isn't a cartridge.
 8. If `compile` accepts a mask, that mask protects at least one pixel.
 9. A scene within the console's limits, with an entry for each history and a write for each that ever changes, always compiles, and plays exactly.
+10. Retiming never drops, reorders or blends the frames that I drew, and every pass of a loop takes exactly its new length.
+11. With `--repeat`, the cartridge is back at its start after that time, even if it's approximated. The scene is never refused for the counter's limit, or because its busiest frame is too hard to find.
+
+In all the other rules, here and below, the retimed loops count as what I drew.
 
 ## Other rules
 - The loops are GIF layers of one scene, each with its own length and speed, and they compile to one cartridge.
 - A scene fits if no pixel is past the counter's limit, it has no more different histories than the palette has entries, and in no frame do more of them change color than the write budget allows. A shifted copy shares its schedule, but needs its own entry and its own writes.
 - If the protected areas alone don't fit, the compiler says how many entries and writes they need.
 - A refusal writes nothing, and leaves the output file as it was.
-- `compile` replaces an ordinary file, directly or through a link, only if it's empty or begins with `STIL`. Any other, or one that can't be read, gives exit 2. It looks before it reads the loops, and again just before it writes.
-- The console's frame is the longest time that divides the delays of all the GIFs with more than one frame. The write budget is for each such frame.
-- A GIF's delay of 0 or 10 ms counts as 100 ms, as in browsers.
+- `compile` replaces an ordinary file, directly or through a link, only if it's empty or begins with `STIL` and the version byte, 1. Any other, or one that can't be read, gives exit 2. It looks before it reads the loops, and again just before it writes.
+- The console's frame is `--frame`. Without that, it's the longest time that divides the drawn delays of all the GIFs with more than one frame, or 100 ms if there are none, whatever `--length` and `--repeat` say. The write budget is for each such frame.
+- A GIF's delay of 0 or 10 ms counts as 100 ms, as in browsers. A retimed delay of 10 ms really is 10 ms.
+- `--frame`, `--length` and `--repeat` each take a multiple of 10 ms, from 10 to 655,350. `--repeat` has to be a whole number of console frames, and `--length` is given for each loop, or none. Any misuse gives exit 2, and names the option.
+- A length is allowed if it's a whole number of console frames, has at least one for each drawn frame, and divides any `--repeat`. `auto` takes the allowed length that's nearest to the drawn one, and the longer of two as near. Such a length, or one of its delays, may be over 655,350 ms.
+- A length that isn't allowed, or a loop that has none that is, gives exit 2, and names the first such loop and why. A misused option is reported ahead of that.
+- Masks and one-frame GIFs are never retimed, and such a loop's `--length` is ignored.
+- The drawn delays are stretched in proportion to fill the length. Each drawn frame starts on the console frame that's nearest to its stretched time, the later of two as near. But it starts at least one after the frame before it, and early enough to leave one for each frame after it.
+- A loop is retimed if any of its delays changed, even if its length didn't. Each such loop gets a line after the report's `program` line, backmost first, with its old and new lengths and its shortest and longest new delays. An exact scene then "matches the retimed loops".
 - A played GIF keeps the artist's time. If the console's frame is 10 ms, frames that look the same are joined. A change that comes only 10 ms after another waits 10 ms more, with a warning, and a last picture of 10 ms is held for 20. PPM output always has every frame.
 - A GIF that's cut short or damaged is refused whole, even if its first frames could be read.
 - A GIF's background color and repeat count are ignored. Where no loop has drawn, the screen is black.
 - The picture reaches from 0,0 to the furthest edge of any loop.
 - A pixel of one loop repeats as soon as its colors do, however the GIF's frames divide them. If that takes over 65,535 frames, the scene is refused, unless later loops always cover that pixel.
-- A pixel that shows several loops, through transparency, repeats when they line up. If that takes over 65,535 frames, the scene is refused, even if nothing is protected.
-- Either refusal gives exit 1, and names one such pixel, at its place in the picture, and the console's frame. It lists each loop that changes at that pixel, unless later loops always cover it there, alone or between them. They go backmost first, named as on the command line, each with the sum of its delays as they're played.
+- A pixel that shows several loops, through transparency, repeats when they line up. If that takes over 65,535 frames, the scene is refused, even if nothing is protected, and even if its colors happen to repeat sooner.
+- Either refusal gives exit 1, and names one such pixel, at its place in the picture, and the console's frame. It lists each loop that changes at that pixel, unless later loops always cover it there, alone or between them. They go backmost first, named as on the command line, each with the sum of its delays as they're played, after any retiming. It ends with `. Try --repeat`, whatever options were given.
 - Turning clear counts as a change. If it would take a search of over 2^27 frames to tell whether later loops always cover a loop between them, it's listed.
 - Where finding the busiest frame would mean searching over 2^27 frames, each history that ever changes counts as one write. If the scene fits by that count, it compiles exactly, whatever is protected, and the report says "at most" for "up to" in both lines. If not, it's refused with exit 1.
 - A scene that doesn't fit is also refused if the busiest frame of its protected areas, or of its approximation, is that hard to find.
