@@ -155,7 +155,7 @@ spec fn was_found_replaceable(path: Path) -> Bool {
       opened == path and any io.File.read_exact(source, at, size) returned start {
         source.name == file.name
           and at == 0
-          and ((size == 1 and start is none) or start is some(['S', 'T', 'I', 'L']))
+          and ((size == 1 and start is none) or start is some(['S', 'T', 'I', 'L', 1]))
       }
     }
 }
@@ -163,7 +163,7 @@ spec fn was_found_replaceable(path: Path) -> Bool {
 fn is_empty_or_cartridge(path: Path) -> Bool {
   file = io.open(path)
   file.read_exact(0, 1) is none
-    or (file.read_exact(0, rom.magic.size) is some(start) and start == rom.magic)
+    or (file.read_exact(0, rom.signature.size) is some(start) and start == rom.signature)
 }
 
 // Writing to a device or a pipe replaces nothing, so those aren't read.

@@ -286,7 +286,7 @@ test "the dimmest mark is a mark, and a damaged cartridge is replaced" with scen
   with_tool(() => {
     write_file("a.gif", row([[0x7A3030, 0x307A30]]).gif())
     write_file("dim.gif", row([[0, 1]]).gif())
-    write_file("old.cart", "STIL cut short")
+    write_file("old.cart", "STIL\x01 cut short")
     expect run_command("compile a.gif --mask dim.gif -o old.cart") == CommandResult {
       stdout: """
         picture    1x1, 100 ms a frame, repeating after 2 frames
@@ -530,16 +530,27 @@ test "a forgotten output name doesn't cost a drawing" with scenarios {
   })
 }
 
-test "compile replaces just a file that's empty or begins with STIL" (rest: List<u8>)
-    with scenarios {
-  had = concat([each("", "S", "STI", "STIL", "stil", " STIL", "GIF89a"), rest])
+test "notes that only begin with STIL are kept" with scenarios {
+  notes = each("STILL LIFE\n", "STIL cut short", "STIL")
+  with_tool(() => {
+    write_file("notes", notes)
+    expect run_command("compile wave.gif -o notes") == not_a_cartridge("notes")
+    expect scenarios.read_file("notes") == notes
+  })
+}
+
+test "compile replaces just a file that's empty or begins with STIL and the version" (
+  rest: List<u8>,
+) with scenarios {
+  start = each("", "S", "STI", "STIL", "STIL\x01", "STIL\x02", "stil", " STIL", "GIF89a")
+  had = concat([start, rest])
   out = each("old", "link")
   with_tool(() => {
     write_file("old", had)
     file_details.make_symlink("old", "link")
     result = run_command("compile wave.gif -o {out}")
     has = read_file_bytes("old") else panic("it was written")
-    if had.is_empty() or had.starts_with("STIL") {
+    if had.is_empty() or had.starts_with("STIL\x01") {
       expect result.exit_code == 0 and rom.decode(has).width == 3
     } else {
       expect result == not_a_cartridge(out) and has == had
@@ -548,7 +559,7 @@ test "compile replaces just a file that's empty or begins with STIL" (rest: List
 }
 
 test "a file that can't be read isn't replaced, whatever it holds" with scenarios {
-  had = each("", "STIL", "ideas")
+  had = each("", "STIL", "STIL\x01", "ideas")
   with_tool(() => {
     write_file("old", had)
     file_details.chmod("old", 0o200)

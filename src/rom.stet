@@ -20,10 +20,8 @@ import ./cartridge { Cartridge, FrameTime, Side, WriteBudget }
 import ./history { Frame }
 import ./program { Color, Program, Schedule, Tap, max_entries, max_period, scheduled }
 
-// Every cartridge begins with this, whatever its version and even if the rest is damaged.
-pub const magic = "STIL"
-
-const signature = "{magic}\x01"
+// Every cartridge begins with this, even if the rest is damaged.
+pub const signature = "STIL\x01"
 
 pub table Damaged | message: Str {
   not_a_cartridge | "it isn't a cartridge"
