@@ -1,7 +1,6 @@
-import ./cartridge { FrameTime }
-import ./layer { Layer }
+import ./layer { Delay, Layer }
 
-fn dot(take inks: List<Ink>, take delays: List<FrameTime>) -> Placed {
+fn dot(take inks: List<Ink>, take delays: List<Delay>) -> Placed {
   Placed { layer: Layer { width: 1, height: 1, delays, histories: [inks], history_of: [0] } }
 }
 

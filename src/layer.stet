@@ -7,13 +7,16 @@ part proofs/layer
 
 import parallel
 import ./canvas { Area, Ink, clear, differ_only_in }
-import ./cartridge { FrameTime, Side }
+import ./cartridge { Side }
 import ./gif_reader { Picture }
+
+// How long a loop's frame is shown, in hundredths of a second. It may be more than a GIF can hold.
+pub type Delay = Int where it >= 1
 
 pub data Layer {
   width: Side,
   height: Side,
-  delays: List<FrameTime>,     // for each frame
+  delays: List<Delay>,         // for each frame
   histories: List<List<Ink>>,  // all different, with an ink for each frame
   history_of: List<u32>,       // for each pixel
 }
@@ -59,7 +62,7 @@ pub fn Layer.from_gif(file: [u8]) -> Layer {
 
   claim if succeeds { result.is_read_from(file) }
 
-  var reader = gif_reader.Reader(file), delays = List<FrameTime>()
+  var reader = gif_reader.Reader(file), delays = List<Delay>()
   var grouping = Grouping(reader.width, reader.height)
   spec start = reader
   spec frames = reader.remaining()

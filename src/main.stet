@@ -4,7 +4,7 @@ import io
 import system
 import ./blame
 import ./canvas { Area }
-import ./cartridge { Cartridge, WriteBudget }
+import ./cartridge { Cartridge, FrameTime, WriteBudget }
 import ./compiler { Limits, PaletteSize }
 import ./console { Machine }
 import ./demo
@@ -15,7 +15,7 @@ import ./protection { Protection }
 import ./recorder
 import ./report
 import ./rom
-import ./scene { Placed, Scene }
+import ./scene { Placed, Scene, common_frame_time, keeps_time }
 
 // These are the only ways that anything is written. Only `save` and `run_play` can replace a file.
 claim never uses files except [files.read, save, run_play, io.make_folders, io.save_new]
@@ -213,8 +213,10 @@ fn read_loops(files: Loops, positions: [Position]) -> List<Placed> {
 }
 
 // It takes the loops so that they're freed before compiling, which needs the memory.
-fn scene_of(take loops: List<Placed>, files: Loops) -> Scene {
-  Scene.of(loops) catch e {
+fn scene_of(take loops: List<Placed>, frame_time: FrameTime, files: Loops) -> Scene {
+  proved require every placed in loops { keeps_time(placed.layer.delays, frame_time) }
+
+  Scene.of(loops, frame_time) catch e {
     stop(:cannot_compile, match e {
       :picture => "the loops reach past the console's largest picture, which is 4096 pixels a side"
       :history(pixel) => blame.describe(pixel, loops, files.map(file => "{file.text()}"))
@@ -292,7 +294,8 @@ fn run_compile(loops: Loops, options: Compile) {
   refuse_to_destroy(options.out.path())
   placed = read_loops(loops, options.at)
   spec drawn = placed
-  scene = scene_of(placed, loops)
+  frame_time = common_frame_time(placed)
+  scene = scene_of(placed, frame_time, loops)
   limits = Limits { entries: options.colors, writes: options.writes }
   protection = read_protection(scene, options)
   compiled = compiler.compile(scene, protection.pixels, limits) catch e {

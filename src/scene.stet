@@ -9,7 +9,7 @@ import ./history {
   Frame, always_agree, common_period, first_part_repeats, is_shortest, shortest_is_unique, looped,
   shortest_loop, started_at, started_later,
 }
-import ./layer { Layer }
+import ./layer { Delay, Layer }
 import ./program { Color, Schedule, max_period }
 
 pub data Placed { layer: Layer, left: u16 = 0, top: u16 = 0 }
@@ -36,7 +36,7 @@ const backdrop = 0x000000
 spec fn run_of(ink: Ink, count: Int) -> [Ink] { range_list(0, count).map(_ => ink) }
 
 // A pixel's ink in each hundredth of a second of its loop.
-spec fn timeline(inks: [Ink], delays: [FrameTime]) -> [Ink] {
+spec fn timeline(inks: [Ink], delays: [Delay]) -> [Ink] {
   last = min(inks.size, delays.size) - 1
   if last < 0 { return [] }
   timeline(inks[..last], delays[..last]) + run_of(inks[last], delays[last])
@@ -88,9 +88,13 @@ pub spec fn Scene.has_no_spare_history(self) -> Bool {
 }
 
 // Later loops cover earlier ones, apart from their clear pixels.
-pub fn Scene.of(loops: [Placed]) -> Scene fails TooLarge {
+pub fn Scene.of(loops: [Placed], frame_time: FrameTime) -> Scene fails TooLarge {
   require loops.size > 0
-  claim if succeeds { result.is_drawn_by(loops) }
+  proved require every placed in loops { keeps_time(placed.layer.delays, frame_time) }
+  claim if succeeds {
+    result.frame_time == frame_time and result.is_drawn_by(loops)
+  }
+
   claim if succeeds { result.has_no_spare_history() }
 
   // No loop is cut off.
@@ -108,7 +112,6 @@ pub fn Scene.of(loops: [Placed]) -> Scene fails TooLarge {
 
   width = Side.of(right) else fail :picture
   height = Side.of(bottom) else fail :picture
-  frame_time = common_frame_time(loops)
 
   // Going from the front to the back, a pixel is finished as soon as it's never clear.
   var stack = Stack(width, height)
@@ -129,7 +132,7 @@ pub fn Scene.of(loops: [Placed]) -> Scene fails TooLarge {
 }
 
 // The longest frame that divides every moving loop's delays.
-fn common_frame_time(loops: [Placed]) -> FrameTime {
+pub fn common_frame_time(loops: [Placed]) -> FrameTime {
   claim every placed in loops { keeps_time(placed.layer.delays, result) }
 
   var time = 0
@@ -143,7 +146,7 @@ fn common_frame_time(loops: [Placed]) -> FrameTime {
   if time == 0 { 10 } else { time }
 }
 
-fn dividing_all(first: Int, delays: [FrameTime]) -> Int {
+fn dividing_all(first: Int, delays: [Delay]) -> Int {
   require first >= 0, delays.size > 0
   claim divides(result, first) and every delay in delays { divides(result, delay) }
 
@@ -229,7 +232,7 @@ fn add_over(
   edit histories: Map<List<Ink>, Bool>,
   front: u32,
   inks: [Ink],
-  delays: [FrameTime],
+  delays: [Delay],
   frame_time: FrameTime,
 ) -> u32 fails TooLong {
   proved require front < histories.size and are_histories(histories)
@@ -309,7 +312,7 @@ fn into_keys(take histories: Map<Schedule, Bool>) -> List<Schedule> {
 data Hold { ink: Ink, frames: Size }
 
 // Holds each of a loop's inks for as many of the console's frames as its delay takes.
-fn in_frames(inks: [Ink], delays: [FrameTime], frame_time: FrameTime) -> List<Ink> fails TooLong {
+fn in_frames(inks: [Ink], delays: [Delay], frame_time: FrameTime) -> List<Ink> fails TooLong {
   proved require inks.size == delays.size > 0 and keeps_time(delays, frame_time)
   claim if succeeds {
     result.size > 0 and keeps_up_with(result, timeline(inks, delays), frame_time)
@@ -371,7 +374,7 @@ fn expand(holds: [Hold]) -> List<Ink> fails TooLong {
 }
 
 // Frames in a row that have the same ink make one hold.
-fn holds_of(inks: [Ink], delays: [FrameTime], frame_time: FrameTime) -> List<Hold> {
+fn holds_of(inks: [Ink], delays: [Delay], frame_time: FrameTime) -> List<Hold> {
   proved require inks.size == delays.size and every delay in delays { divides(frame_time, delay) }
   claim expanded(result).size >= inks.size
   claim is_stretched(timeline(inks, delays), expanded(result), frame_time)

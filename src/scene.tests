@@ -26,19 +26,21 @@ test "a frame is the longest time that divides the moving loops' delays" (seed: 
 
 test "uneven delays become frames of one length" {
   layer = Layer { width: 1, height: 1, delays: [20, 50], histories: [[1, 2]], history_of: [0] }
-  scene = Scene.of([
+  loops = [
     Placed { layer },
     Placed { layer: Layer { ..layer, delays: [3], histories: [[7]] }, left: 1 },
-  ])
+  ]
+
+  scene = Scene.of(loops, common_frame_time(loops))
   expect scene.frame_time == 10
   expect scene.histories == [[1, 1, 2, 2, 2, 2, 2], [7]]
+  expect Scene.of(loops, 5).histories == [[1, 1, 1, 1, 2, 2, 2, 2, 2, 2, 2, 2, 2, 2], [7]]
 }
 
 // The scene of one pixel, with frames of 10 ms.
-fn timed(take inks: List<Ink>, take delays: List<FrameTime>) -> Scene {
-  Scene.of([
-    Placed { layer: Layer { width: 1, height: 1, delays, histories: [inks], history_of: [0] } },
-  ])
+fn timed(take inks: List<Ink>, take delays: List<Delay>) -> Scene {
+  layer = Layer { width: 1, height: 1, delays, histories: [inks], history_of: [0] }
+  Scene.of([Placed { layer }], 1)
 }
 
 test "a pixel's loop is as long as it takes to repeat, however the GIF's frames cut it up" {

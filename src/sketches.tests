@@ -8,7 +8,7 @@ import ./gif_writer
 import ./layer { Layer }
 import ./program { Color }
 import ./rom
-import ./scene { Placed, Scene }
+import ./scene { Placed, Scene, common_frame_time }
 
 pub data Sketch {
   left: u16 = 0,
@@ -182,9 +182,11 @@ pub fn plain_needs(pixels: [List<u32>]) -> Needs {
 }
 
 pub fn scene_of(sketches: [Sketch]) -> Scene {
-  Scene.of(sketches.map(each => Placed {
+  loops = sketches.map(each => Placed {
     layer: Layer.from_gif(each.gif()),
     left: each.left,
     top: each.top,
-  }))
+  })
+
+  Scene.of(loops, common_frame_time(loops))
 }

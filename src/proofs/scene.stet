@@ -3,7 +3,7 @@
 part of scene
 
 // A still loop's delay doesn't matter.
-spec fn keeps_time(delays: [FrameTime], frame_time: Int) -> Bool {
+pub spec fn keeps_time(delays: [Delay], frame_time: Int) -> Bool {
   delays.size == 1 or every delay in delays { divides(frame_time, delay) }
 }
 
@@ -22,7 +22,7 @@ spec fn keeps_up_with(history: [Ink], line: [Ink], frame_time: FrameTime) -> Boo
   }
 }
 
-proof fn still_timeline(inks: [Ink], delays: [FrameTime], still: Ink) {
+proof fn still_timeline(inks: [Ink], delays: [Delay], still: Ink) {
   require inks.size == delays.size, every ink in inks { ink == still }
   claim timeline(inks, delays).size >= inks.size
     and every ink in timeline(inks, delays) { ink == still }
