@@ -144,6 +144,24 @@ pub fn plain_frame_time(sketches: [Sketch]) -> Int {
   longest
 }
 
+// Tries each of the console's frames as the start of each drawn one.
+pub fn plain_stretched(drawn: [Int], frames: Int, frame_time: Int) -> List<Int> {
+  var starts: List<Int> = [0]
+  for n in 1..drawn.size {
+    options = List.filled_by(frames + 1, frame => frame)
+    var start = options.min_by(frame => {
+      ((frame * drawn.sum() - drawn[..n].sum() * frames).abs(), -frame)
+    }) else panic("there's a frame")
+
+    while start <= starts[n - 1] { start += 1 }
+    while frames - (start + 1) < drawn[n + 1..].size { start -= 1 }
+    starts.push(start)
+  }
+
+  starts.push(frames)
+  List.filled_by(drawn.size, n => (starts[n + 1] - starts[n]) * frame_time)
+}
+
 // Each pixel's colors in random sketches, until they've all come back to their first frame.
 pub fn drawn_histories(sketches: [Sketch]) -> List<List<u32>> {
   (width, height) = plain_size(sketches)

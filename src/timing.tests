@@ -1,0 +1,24 @@
+import random
+import ./sketches { plain_stretched }
+
+test "a flash keeps a frame of its own" {
+  expect stretched([98, 2, 100], 20, 10) == [100, 10, 90]
+  expect stretched([2, 2, 196], 20, 10) == [10, 10, 180]
+  expect stretched([196, 2, 2], 20, 10) == [180, 10, 10]
+}
+
+test "a frame that's halfway starts on the later of the two" {
+  expect stretched([10, 10], 3, 5) == [10, 5]
+}
+
+test "a loop of weeks is stretched without overflow" {
+  expect stretched(List.filled(70_000, 65_535), 70_000 * 65_534, 1).all(delay => delay == 65_534)
+}
+
+test "stretching matches a plain model" (seed: u32) {
+  var rng = random.new(seed)
+  drawn: List<Delay> = List.filled_by(1 + rng.below(8), _ => [2, 3, 4, 7, 10, 98][rng.below(6)])
+  (frames, frame_time) = (drawn.size + rng.below(30), 1 + rng.below(12))
+  expect stretched(drawn, frames, frame_time).map(delay => Int(delay))
+    == plain_stretched(drawn.map(delay => Int(delay)), frames, frame_time)
+}
