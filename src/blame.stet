@@ -3,6 +3,7 @@ import ./canvas { Ink, clear }
 import ./load { Load, Tangled, max_search }
 import ./program { max_period }
 import ./scene { LongPixel, Placed }
+import ./timing { in_ms }
 
 // What the nth loop has at the pixel. The delays are in the console's frames.
 data Changing { n: Size, inks: List<Ink>, delays: List<Int>, length: Int }
@@ -15,8 +16,6 @@ pub fn describe(pixel: LongPixel, loops: [Placed], names: [Text]) -> Text {
     + "of {in_ms(pixel.frame_time)} to repeat, which is all that a counter holds. "
     + "It shows {shown.join(", ")}"
 }
-
-fn in_ms(hundredths: Int) -> Text { "{(10 * hundredths).with_commas()} ms" }
 
 // The loops that change at the pixel and aren't always covered there, the backmost first.
 fn shown_at(pixel: LongPixel, loops: [Placed]) -> List<Size> {

@@ -13,9 +13,10 @@ import ./load
 import ./promises
 import ./protection { Protection }
 import ./recorder
-import ./report
+import ./report { Retimed }
 import ./rom
 import ./scene { Placed, Scene, common_frame_time, keeps_time }
+import ./timing { Timing }
 
 // These are the only ways that anything is written. Only `save` and `run_play` can replace a file.
 claim never uses files except [files.read, save, run_play, io.make_folders, io.save_new]
@@ -35,6 +36,7 @@ type Loops = List<cli.File> where it.size > 0
 data Compile {
   out: cli.File,  // the cartridge to write
   at: List<Position>,  // where a loop's top left corner goes. Give one for each loop, or none
+  frame: Span?,  // the console's frame (default: the longest that divides the drawn delays)
   colors: PaletteSize = 256,  // the palette's entries
   writes: WriteBudget = 128,  // how many entries can change between two frames
   protect: List<Rectangle>,  // an area that's never approximated
@@ -43,7 +45,7 @@ data Compile {
 }
 
 Compile is cli.Cli {
-  out as "-o --out", at as "--at X,Y", protect as "--protect X,Y,W,H"
+  out as "-o --out", at as "--at X,Y", frame as "--frame MS", protect as "--protect X,Y,W,H"
 }
 
 data Play {
@@ -96,6 +98,23 @@ fn pixel_counts(text: Str) -> List<u16>? {
   var counts = List<u16>()
   for part in text.split(',') { counts.push(try u16.of(try part.parse_digits(10))) }
   counts
+}
+
+// It's given in milliseconds, and kept in hundredths of a second.
+data Span { time: FrameTime }
+
+Span is Shown {
+  fn text(self) -> Text { "{10 * @time}" }
+}
+
+Span is FromText {
+  misfit = "must be a multiple of 10, from 10 to 655350"
+
+  fn read(text: Str) -> Span? {
+    ms = try text.parse_digits(10)
+    if ms % 10 != 0 { return none }
+    Span { time: try FrameTime.of(ms / 10) }
+  }
 }
 
 table Trouble    | exit_code: u8 {
@@ -212,6 +231,24 @@ fn read_loops(files: Loops, positions: [Position]) -> List<Placed> {
   })
 }
 
+fn read_timing(loops: [Placed], options: Compile) -> Timing {
+  Timing { frame_time: options.frame?.time else common_frame_time(loops) }
+}
+
+// Returns the loops with their new delays, and what the report says of those that changed.
+fn retime(take loops: List<Placed>, timing: Timing, files: Loops) -> (List<Placed>, List<Retimed>) {
+  var retimed = List<Retimed>()
+  for n in 0..loops.size {
+    drawn = loops[n].layer.delays
+    delays = timing.retimed(drawn)
+    if delays == drawn { continue }
+    retimed.push(Retimed { name: files[n].text(), drawn, delays })
+    loops[n].layer.delays = delays
+  }
+
+  (loops, retimed)
+}
+
 // It takes the loops so that they're freed before compiling, which needs the memory.
 fn scene_of(take loops: List<Placed>, frame_time: FrameTime, files: Loops) -> Scene {
   proved require every placed in loops { keeps_time(placed.layer.delays, frame_time) }
@@ -292,10 +329,11 @@ fn run_compile(loops: Loops, options: Compile) {
   refuse_to_replace(loops, options.out)
   refuse_to_replace(options.mask, options.out)
   refuse_to_destroy(options.out.path())
-  placed = read_loops(loops, options.at)
-  spec drawn = placed
-  frame_time = common_frame_time(placed)
-  scene = scene_of(placed, frame_time, loops)
+  drawn = read_loops(loops, options.at)
+  timing = read_timing(drawn, options)
+  (placed, retimed) = retime(drawn, timing, loops)
+  spec played = placed
+  scene = scene_of(placed, timing.frame_time, loops)
   limits = Limits { entries: options.colors, writes: options.writes }
   protection = read_protection(scene, options)
   compiled = compiler.compile(scene, protection.pixels, limits) catch e {
@@ -309,13 +347,13 @@ fn run_compile(loops: Loops, options: Compile) {
   proof promises.survive_saving(
     rom.decode(file),
     compiled.cartridge,
-    drawn,
+    played,
     scene,
     protection.pixels,
     limits,
   )
   save(options.out.path(), file)
-  print(report.describe(scene, compiled, limits, options.all))
+  print(report.describe(scene, retimed, compiled, limits, options.all))
 }
 
 // Loops of unrelated lengths may take days to line up, and nobody wants that GIF by accident.

@@ -596,3 +596,55 @@ test "demo can be run again, and puts back what's missing" with scenarios {
     }
   })
 }
+
+// ## Retiming
+
+// What the report says after its `program` line.
+fn report_end(command: Str) -> Text {
+  result = run_command(command)
+  expect result.exit_code == 0 and result.stderr == ""
+  result.stdout.lines()[4..].join("\n")
+}
+
+const matches_retimed = "\n\nEvery frame matches the retimed loops exactly."
+
+test "a loop whose delays change is retimed, though its length stays" with scenarios {
+  with_tool(() => {
+    write_file("flash.gif", Sketch { ..row([[1, 2, 3]]), delays: [98, 2, 100] }.gif())
+    expect report_end("compile wave.gif ./flash.gif --frame 100 -o c")
+      == "retimed    ./flash.gif from 2,000 to 2,000 ms, with frames of 100 to 1,000 ms"
+        + matches_retimed
+    expect played_histories("c", 3, 1, 20)[0] == List.filled(10, u32(1)) + [2] + [3; 9]
+  })
+}
+
+test "a shorter frame that divides the delays retimes nothing" with scenarios {
+  with_tool(() => {
+    expect report_end("compile wave.gif --frame 50 -o c")
+      == "\nEvery frame matches the original exactly."
+    expect played_histories("c", 3, 1, 6)[0] == [1, 1, 2, 2, 3, 3]
+  })
+}
+
+test "an approximated scene lists its retimed loops too, but no mask" with scenarios {
+  with_tool(() => {
+    write_file("mask.gif", row([[9, 0], [0, 0], [0, 0]]).gif())
+    expect report_end("compile wave.gif --frame 655350 --colors 1 --mask mask.gif -o c")
+        .lines()[..3]
+      == [
+        "retimed    wave.gif from 300 to 1,966,050 ms, with frames of 655,350 ms",
+        "",
+        "Approximated: 2 histories, in 2 of 3 pixels. No protected pixel is among them.",
+      ]
+  })
+}
+
+test "a time that isn't a multiple of 10 ms, from 10 to 655,350, is refused" with scenarios {
+  option = "--frame"
+  time = each("0", "5", "75", "655360", "-10", "1e2", "100ms", "99999999999999999990")
+  with_tool(() => {
+    result = run_command("compile wave.gif {option} {time} -o c")
+    expect result.exit_code == 2 and result.stdout == "" and result.stderr.contains(option)
+    expect read_file_bytes("c") is none
+  })
+}

@@ -2,8 +2,10 @@
 import ./canvas { Area, nowhere }
 import ./compiler { Compiled, Limits }
 import ./distance
+import ./layer { Delay }
 import ./rom
 import ./scene { Scene }
+import ./timing { in_ms }
 
 // Unless all are asked for, this many of the most visible are listed.
 const short_list = 10
@@ -15,7 +17,16 @@ data Approximation { id: Size, pixels: Int, squared_error: F64 }
 
 fn Approximation.harm(self) -> F64 { @squared_error * F64(@pixels) }
 
-pub fn describe(scene: Scene, compiled: Compiled, limits: Limits, lists_all: Bool) -> Text {
+// A loop whose delays were changed.
+pub data Retimed { name: Text, drawn: List<Delay>, delays: List<Delay> }
+
+pub fn describe(
+  scene: Scene,
+  retimed: [Retimed],
+  compiled: Compiled,
+  limits: Limits,
+  lists_all: Bool,
+) -> Text {
   program = compiled.cartridge.program
   needs = compiled.needs
   period =
@@ -30,13 +41,24 @@ pub fn describe(scene: Scene, compiled: Compiled, limits: Limits, lists_all: Boo
   text.add("histories  {needs.entries}, with {up_to} {needs.writes} changing in one frame\n")
   text.add("palette    {program.taps.size} of {limits.entries} entries, ")
   text.add("with {up_to} {compiled.peak_writes} of {limits.writes} writes in one frame\n")
-  text.add("program    {size}, with {counters} and {copies}\n\n")
-  text + verdict(scene, compiled, lists_all)
+  text.add("program    {size}, with {counters} and {copies}\n")
+  for each in retimed { text.add("retimed    {each.summary()}\n") }
+  original = if retimed.is_empty() { "the original" } else { "the retimed loops" }
+  text + "\n" + verdict(scene, compiled, original, lists_all)
 }
 
-fn verdict(scene: Scene, compiled: Compiled, lists_all: Bool) -> Text {
+fn Retimed.summary(self) -> Text {
+  shortest = @delays.min() else panic("a loop has a frame")
+  longest = @delays.max() else panic("a loop has a frame")
+  frames = if shortest == longest { in_ms(longest) } else { from_to(shortest, longest) }
+  "{@name} from {from_to(@drawn.sum(), @delays.sum())}, with frames of {frames}"
+}
+
+fn from_to(first: Int, second: Int) -> Text { "{(10 * first).with_commas()} to {in_ms(second)}" }
+
+fn verdict(scene: Scene, compiled: Compiled, original: Str, lists_all: Bool) -> Text {
   found = approximations(scene, compiled)
-  if found.is_empty() { return "Every frame matches the original exactly.\n" }
+  if found.is_empty() { return "Every frame matches {original} exactly.\n" }
 
   pixels = found.sum(each => each.pixels)
   var text = "Approximated: {found.size.with_noun("history", "histories")}, in {pixels} "

@@ -4,7 +4,7 @@ import ./sketches { drawn_histories, plain_needs, played_histories, random_sketc
 
 fn report_of(histories: [List<Ink>], limits: Limits, lists_all: Bool = false) -> Text {
   scene = scene_of([row(histories)])
-  describe(scene, compiler.compile(scene, histories.map(_ => false), limits), limits, lists_all)
+  describe(scene, [], compiler.compile(scene, histories.map(_ => false), limits), limits, lists_all)
 }
 
 test "a scene that fits" {
@@ -88,7 +88,7 @@ test "the report lists just the histories that play wrong, the most visible firs
   limits = Limits { entries: 1 + rng.below(8), writes: rng.below(6) }
   compiled = compiler.compile(scene, original.map(_ => false), limits)
   played = played_histories(compiled.cartridge)
-  report = describe(scene, compiled, limits, true)
+  report = describe(scene, [], compiled, limits, true)
 
   (had, has) = (plain_needs(original), plain_needs(played))
   expect report.contains("histories  {had.entries}, with up to {had.writes} changing")
@@ -119,5 +119,5 @@ test "the report lists just the histories that play wrong, the most visible firs
     harm_above = harm
   }
 
-  expect listed(describe(scene, compiled, limits, false)) == lines.first_items(10)
+  expect listed(describe(scene, [], compiled, limits, false)) == lines.first_items(10)
 }

@@ -144,6 +144,15 @@ pub fn plain_frame_time(sketches: [Sketch]) -> Int {
   longest
 }
 
+// Tries every length that could be the nearest.
+pub fn plain_retimed(drawn: [Int], frame_time: Int) -> List<Int> {
+  if drawn.size == 1 { return drawn }
+  lengths = List.filled_by(drawn.sum() + drawn.size * frame_time, n => n + 1)
+  allowed = lengths.filter(length => length % frame_time == 0 and length / frame_time >= drawn.size)
+  length = allowed.min_by(each => ((each - drawn.sum()).abs(), -each)) else panic("one is allowed")
+  plain_stretched(drawn, length / frame_time, frame_time)
+}
+
 // Tries each of the console's frames as the start of each drawn one.
 pub fn plain_stretched(drawn: [Int], frames: Int, frame_time: Int) -> List<Int> {
   var starts: List<Int> = [0]

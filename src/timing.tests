@@ -1,5 +1,5 @@
 import random
-import ./sketches { plain_stretched }
+import ./sketches { plain_retimed, plain_stretched }
 
 test "a flash keeps a frame of its own" {
   expect stretched([98, 2, 100], 20, 10) == [100, 10, 90]
@@ -21,4 +21,24 @@ test "stretching matches a plain model" (seed: u32) {
   (frames, frame_time) = (drawn.size + rng.below(30), 1 + rng.below(12))
   expect stretched(drawn, frames, frame_time).map(delay => Int(delay))
     == plain_stretched(drawn.map(delay => Int(delay)), frames, frame_time)
+}
+
+test "a length is rounded to whole frames, and has one for each that was drawn" {
+  timing = Timing { frame_time: 10 }
+  expect timing.retimed([12, 12]) == [10, 10]
+  expect timing.retimed([12, 13]) == [10, 20]
+  expect timing.retimed([2, 2, 2]) == [10, 10, 10]
+  expect timing.retimed([7]) == [7]
+}
+
+test "a new delay can be longer than a GIF's longest" {
+  expect Timing { frame_time: 40_000 }.retimed([65_535, 65_535]) == [80_000, 40_000]
+}
+
+test "retiming matches a plain model" (seed: u32) {
+  var rng = random.new(seed)
+  drawn: List<Delay> = List.filled_by(1 + rng.below(6), _ => 2 + rng.below(20))
+  frame_time = 1 + rng.below(12)
+  expect Timing { frame_time }.retimed(drawn).map(delay => Int(delay))
+    == plain_retimed(drawn.map(delay => Int(delay)), frame_time)
 }
