@@ -34,18 +34,24 @@ Command is cli.Cli
 type Loops = List<cli.File> where it.size > 0
 
 data Compile {
-  out: cli.File,  // the cartridge to write
+  out: cli.File,       // the cartridge to write
   at: List<Position>,  // where a loop's top left corner goes. Give one for each loop, or none
-  frame: Span?,  // the console's frame (default: the longest that divides the drawn delays)
+  frame: Span?,        // the console's frame (default: the longest that divides the drawn delays)
+  // how long one pass of a loop takes, or auto. Give one for each loop, or none
+  length: List<Length>,
   colors: PaletteSize = 256,  // the palette's entries
   writes: WriteBudget = 128,  // how many entries can change between two frames
-  protect: List<Rectangle>,  // an area that's never approximated
-  mask: List<cli.File>,  // a GIF whose drawn pixels are never approximated
-  all: Bool,  // list every approximated history, and not just the most visible
+  protect: List<Rectangle>,   // an area that's never approximated
+  mask: List<cli.File>,       // a GIF whose drawn pixels are never approximated
+  all: Bool,                  // list every approximated history, and not just the most visible
 }
 
 Compile is cli.Cli {
-  out as "-o --out", at as "--at X,Y", frame as "--frame MS", protect as "--protect X,Y,W,H"
+  out as "-o --out",
+  at as "--at X,Y",
+  frame as "--frame MS",
+  length as "--length MS",
+  protect as "--protect X,Y,W,H"
 }
 
 data Play {
@@ -114,6 +120,24 @@ Span is FromText {
     ms = try text.parse_digits(10)
     if ms % 10 != 0 { return none }
     Span { time: try FrameTime.of(ms / 10) }
+  }
+}
+
+// It has no span if it's `auto`.
+data Length { span: Span? }
+
+Length is Shown {
+  fn text(self) -> Text {
+    if @span is some(span) { "{span}" } else { "auto" }
+  }
+}
+
+Length is FromText {
+  misfit = "must be auto, or a multiple of 10, from 10 to 655350"
+
+  fn read(text: Str) -> Length? {
+    if text == "auto" { return Length { span: none } }
+    Length { span: try Span.read(text) }
   }
 }
 
@@ -236,11 +260,23 @@ fn read_timing(loops: [Placed], options: Compile) -> Timing {
 }
 
 // Returns the loops with their new delays, and what the report says of those that changed.
-fn retime(take loops: List<Placed>, timing: Timing, files: Loops) -> (List<Placed>, List<Retimed>) {
+fn retime(
+  take loops: List<Placed>,
+  timing: Timing,
+  lengths: [Length],
+  files: Loops,
+) -> (List<Placed>, List<Retimed>) {
+  if not lengths.is_empty() and lengths.size != loops.size {
+    stop(:bad_input, "give --length once for each loop, or not at all")
+  }
+
   var retimed = List<Retimed>()
   for n in 0..loops.size {
     drawn = loops[n].layer.delays
-    delays = timing.retimed(drawn)
+    delays = timing.retimed(drawn, lengths.get(n)?.span?.time) catch e {
+      stop(:bad_input, "{files[n].text()}: {timing.explain(e, drawn.size)}")
+    }
+
     if delays == drawn { continue }
     retimed.push(Retimed { name: files[n].text(), drawn, delays })
     loops[n].layer.delays = delays
@@ -331,7 +367,7 @@ fn run_compile(loops: Loops, options: Compile) {
   refuse_to_destroy(options.out.path())
   drawn = read_loops(loops, options.at)
   timing = read_timing(drawn, options)
-  (placed, retimed) = retime(drawn, timing, loops)
+  (placed, retimed) = retime(drawn, timing, options.length, loops)
   spec played = placed
   scene = scene_of(placed, timing.frame_time, loops)
   limits = Limits { entries: options.colors, writes: options.writes }

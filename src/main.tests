@@ -640,11 +640,51 @@ test "an approximated scene lists its retimed loops too, but no mask" with scena
 }
 
 test "a time that isn't a multiple of 10 ms, from 10 to 655,350, is refused" with scenarios {
-  option = "--frame"
+  option = each("--frame", "--length")
   time = each("0", "5", "75", "655360", "-10", "1e2", "100ms", "99999999999999999990")
   with_tool(() => {
     result = run_command("compile wave.gif {option} {time} -o c")
     expect result.exit_code == 2 and result.stdout == "" and result.stderr.contains(option)
     expect read_file_bytes("c") is none
+  })
+}
+
+test "a new delay of 10 ms really is 10 ms" with scenarios {
+  with_tool(() => {
+    expect run_command("compile wave.gif --frame 10 --length 30 -o c").stdout
+      .starts_with("picture    3x1, 10 ms a frame, repeating after 3 frames\n")
+    expect played_histories("c", 3, 1, 4)[0] == [1, 2, 3, 1]
+    expect run_command("play c -o out.gif") == message(0, late_warning)
+  })
+}
+
+test "lengths leave the frame as the drawn delays have it" with scenarios {
+  with_tool(() => {
+    command = "compile wave.gif lamp.gif --length 600 --length 400 -o c"
+    expect run_command(command).stdout.contains("100 ms a frame")
+    expect report_end(command)
+      == "retimed    wave.gif from 300 to 600 ms, with frames of 200 ms\n"
+        + "retimed    lamp.gif from 200 to 400 ms, with frames of 200 ms"
+        + matches_retimed
+  })
+}
+
+test "a length that isn't allowed is refused, for the first loop that has one" with scenarios {
+  with_tool(() => {
+    write_file("c", "")
+    command = "compile wave.gif lamp.gif -o c"
+    expect run_command("{command} --length 350 --length 100")
+      == message(2, "wave.gif: a length of 350 ms isn't a whole number of 100 ms frames")
+    expect run_command("{command} --length auto --length 100") == message(
+      2,
+      "lamp.gif: a length of 100 ms is too short for its 2 frames, which need at least 100 ms each",
+    )
+
+    for lengths in ["--length auto", "--length 300 --length 200 --length 300"] {
+      expect run_command("{command} {lengths}")
+        == message(2, "give --length once for each loop, or not at all")
+    }
+
+    expect scenarios.read_file("c") == ""
   })
 }

@@ -144,12 +144,19 @@ pub fn plain_frame_time(sketches: [Sketch]) -> Int {
   longest
 }
 
-// Tries every length that could be the nearest.
-pub fn plain_retimed(drawn: [Int], frame_time: Int) -> List<Int> {
-  if drawn.size == 1 { return drawn }
-  lengths = List.filled_by(drawn.sum() + drawn.size * frame_time, n => n + 1)
+// Tries every length that could be the nearest, or the one that's asked for. It's none if no such
+// length is allowed.
+pub fn plain_retimed(drawn: [Int], frame_time: Int, asked: Int?) -> List<Int>? {
+  if drawn.size == 1 { return copy drawn }
+  longest = drawn.sum() + drawn.size * frame_time
+  lengths: List<Int> = if asked is some(only) {
+    [only]
+  } else {
+    List.filled_by(longest, n => n + 1)
+  }
+
   allowed = lengths.filter(length => length % frame_time == 0 and length / frame_time >= drawn.size)
-  length = allowed.min_by(each => ((each - drawn.sum()).abs(), -each)) else panic("one is allowed")
+  length = try allowed.min_by(each => ((each - drawn.sum()).abs(), -each))
   plain_stretched(drawn, length / frame_time, frame_time)
 }
 

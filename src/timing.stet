@@ -7,12 +7,30 @@ pub fn in_ms(time: Int) -> Text { "{(10 * time).with_commas()} ms" }
 
 pub data Timing { frame_time: FrameTime }
 
-// A loop's new delays. A still picture keeps the one that it has.
-pub fn Timing.retimed(self, drawn: [Delay]) -> List<Delay> {
+pub type BadLength =
+  | not_whole(length: Int)  // it isn't a whole number of the console's frames
+  | too_short(length: Int)  // it hasn't one of those for each drawn frame
+
+// A loop's new delays, for the length that was asked for, or else the nearest that's allowed. A
+// still picture keeps the one that it has.
+pub fn Timing.retimed(self, drawn: [Delay], asked: Int?) -> List<Delay> fails BadLength {
   require drawn.size > 0
 
   if drawn.size == 1 { return drawn }
-  stretched(drawn, @nearest_frames(drawn), @frame_time)
+  frames = if asked is some(length) {
+    @frames_in(length, drawn.size)
+  } else {
+    @nearest_frames(drawn)
+  }
+
+  stretched(drawn, frames, @frame_time)
+}
+
+// How many of the console's frames a length has, if it's allowed for a loop of so many drawn ones.
+fn Timing.frames_in(self, length: Int, drawn_frames: Size) -> Int fails BadLength {
+  if length % @frame_time != 0 { fail :not_whole(length) }
+  if length / @frame_time < drawn_frames { fail :too_short(length) }
+  length / @frame_time
 }
 
 // The allowed length that's nearest to the drawn one, in the console's frames.
@@ -37,4 +55,13 @@ fn stretched(drawn: [Delay], frames: Int, frame_time: FrameTime) -> List<Delay> 
   }
 
   delays
+}
+
+pub fn Timing.explain(self, problem: BadLength, drawn_frames: Size) -> Text {
+  frame = in_ms(@frame_time)
+  needs = "its {drawn_frames.with_commas()} frames, which need at least {frame} each"
+  match problem {
+    :not_whole(length) => "a length of {in_ms(length)} isn't a whole number of {frame} frames"
+    :too_short(length) => "a length of {in_ms(length)} is too short for {needs}"
+  }
 }

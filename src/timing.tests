@@ -25,20 +25,23 @@ test "stretching matches a plain model" (seed: u32) {
 
 test "a length is rounded to whole frames, and has one for each that was drawn" {
   timing = Timing { frame_time: 10 }
-  expect timing.retimed([12, 12]) == [10, 10]
-  expect timing.retimed([12, 13]) == [10, 20]
-  expect timing.retimed([2, 2, 2]) == [10, 10, 10]
-  expect timing.retimed([7]) == [7]
+  expect timing.retimed([12, 12], none) == [10, 10]
+  expect timing.retimed([12, 13], none) == [10, 20]
+  expect timing.retimed([2, 2, 2], none) == [10, 10, 10]
+  expect timing.retimed([7], none) == [7]
 }
 
 test "a new delay can be longer than a GIF's longest" {
-  expect Timing { frame_time: 40_000 }.retimed([65_535, 65_535]) == [80_000, 40_000]
+  expect Timing { frame_time: 40_000 }.retimed([65_535, 65_535], none) == [80_000, 40_000]
 }
 
 test "retiming matches a plain model" (seed: u32) {
   var rng = random.new(seed)
   drawn: List<Delay> = List.filled_by(1 + rng.below(6), _ => 2 + rng.below(20))
   frame_time = 1 + rng.below(12)
-  expect Timing { frame_time }.retimed(drawn).map(delay => Int(delay))
-    == plain_retimed(drawn.map(delay => Int(delay)), frame_time)
+  timing = Timing { frame_time }
+  for asked in [none, some(1 + rng.below(60)), some(frame_time * (1 + rng.below(12)))] {
+    delays: List<Int>? = timing.retimed(drawn, asked).map(delay => Int(delay)) catch _ { none }
+    expect delays == plain_retimed(drawn.map(delay => Int(delay)), frame_time, asked)
+  }
 }
