@@ -1,4 +1,4 @@
-// Tells the artist which loops to redraw when a pixel takes too long to repeat.
+// Tells the artist which loops to line up when a pixel takes too long to repeat.
 import ./canvas { Ink, clear }
 import ./load { Load, Tangled, max_search }
 import ./program { max_period }
@@ -14,7 +14,7 @@ pub fn describe(pixel: LongPixel, loops: [Placed], names: [Text]) -> Text {
   shown = shown_at(pixel, loops).map(n => "{names[n]} ({in_ms(loops[n].layer.delays.sum())})")
   "the pixel at {pixel.x},{pixel.y} takes more than {max_period.with_commas()} frames "
     + "of {in_ms(pixel.frame_time)} to repeat, which is all that a counter holds. "
-    + "It shows {shown.join(", ")}"
+    + "It shows {shown.join(", ")}. Try --repeat"
 }
 
 // The loops that change at the pixel and aren't always covered there, the backmost first.

@@ -16,7 +16,7 @@ import ./recorder
 import ./report { Retimed }
 import ./rom
 import ./scene { Placed, Scene, common_frame_time, keeps_time }
-import ./timing { Timing }
+import ./timing { Timing, in_ms }
 
 // These are the only ways that anything is written. Only `save` and `run_play` can replace a file.
 claim never uses files except [files.read, save, run_play, io.make_folders, io.save_new]
@@ -39,6 +39,7 @@ data Compile {
   frame: Span?,        // the console's frame (default: the longest that divides the drawn delays)
   // how long one pass of a loop takes, or auto. Give one for each loop, or none
   length: List<Length>,
+  repeat: Span?,              // a time in which every loop plays a whole number of passes
   colors: PaletteSize = 256,  // the palette's entries
   writes: WriteBudget = 128,  // how many entries can change between two frames
   protect: List<Rectangle>,   // an area that's never approximated
@@ -51,6 +52,7 @@ Compile is cli.Cli {
   at as "--at X,Y",
   frame as "--frame MS",
   length as "--length MS",
+  repeat as "--repeat MS",
   protect as "--protect X,Y,W,H"
 }
 
@@ -256,7 +258,12 @@ fn read_loops(files: Loops, positions: [Position]) -> List<Placed> {
 }
 
 fn read_timing(loops: [Placed], options: Compile) -> Timing {
-  Timing { frame_time: options.frame?.time else common_frame_time(loops) }
+  frame_time = options.frame?.time else common_frame_time(loops)
+  if options.repeat is some(repeat) and repeat.time % frame_time != 0 {
+    stop(:bad_input, "--repeat {repeat} isn't a whole number of {in_ms(frame_time)} frames")
+  }
+
+  Timing { frame_time, repeat: options.repeat?.time }
 }
 
 // Returns the loops with their new delays, and what the report says of those that changed.

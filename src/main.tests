@@ -402,7 +402,7 @@ test "a scene that plainly fits compiles, though its busiest frame can't be foun
 
 fn too_long(pixel: Str, frame: Str, loops: Str) -> CommandResult {
   limit = "takes more than 65,535 frames of {frame} to repeat, which is all that a counter holds"
-  message(1, "the pixel at {pixel} {limit}. It shows {loops}")
+  message(1, "the pixel at {pixel} {limit}. It shows {loops}. Try --repeat")
 }
 
 test "a pixel that takes too long to repeat is named, with its loops" with scenarios {
@@ -640,7 +640,7 @@ test "an approximated scene lists its retimed loops too, but no mask" with scena
 }
 
 test "a time that isn't a multiple of 10 ms, from 10 to 655,350, is refused" with scenarios {
-  option = each("--frame", "--length")
+  option = each("--frame", "--length", "--repeat")
   time = each("0", "5", "75", "655360", "-10", "1e2", "100ms", "99999999999999999990")
   with_tool(() => {
     result = run_command("compile wave.gif {option} {time} -o c")
@@ -686,5 +686,78 @@ test "a length that isn't allowed is refused, for the first loop that has one" w
     }
 
     expect scenarios.read_file("c") == ""
+  })
+}
+
+test "--repeat lines up loops that take too long to meet" with scenarios {
+  with_tool(() => {
+    write_five_loops()
+    command = "compile 41.gif 43.gif 47.gif --at 0,2 --at 0,2 --at 2,2 -o c"
+    expect run_command("{command} --length 5300 --length auto --length auto")
+      == too_long("4,2", "100 ms", "41.gif (5,300 ms), 43.gif (4,300 ms), 47.gif (4,700 ms)")
+    expect run_command("{command} --repeat 4700") == CommandResult {
+      stdout: """
+        picture    13x3, 100 ms a frame, repeating after 47 frames
+        histories  11, with up to 9 changing in one frame
+        palette    11 of 256 entries, with up to 9 of 128 writes in one frame
+        program    135 bytes, with 9 counters and 0 shifted copies
+        retimed    41.gif from 4,100 to 4,700 ms, with frames of 100 to 200 ms
+        retimed    43.gif from 4,300 to 4,700 ms, with frames of 100 to 200 ms
+
+        Every frame matches the retimed loops exactly.
+
+        """,
+    }
+  })
+}
+
+test "a still picture is never retimed, and its length is ignored" with scenarios {
+  with_tool(() => {
+    write_file("sky.gif", still(2, [clear, 0x404040]).gif())
+    write_file("lamp.gif", row([[0x100000, 0x002000, 0x000030]]).gif())
+    timing = "--frame 50 --repeat 400 --length 70 --length auto"
+    expect run_command("compile sky.gif lamp.gif {timing} --protect 0,0,2,1 -o c")
+      == CommandResult {
+        stdout: """
+          picture    2x1, 50 ms a frame, repeating after 8 frames
+          histories  2, with up to 1 changing in one frame
+          palette    2 of 256 entries, with up to 1 of 128 writes in one frame
+          program    23 bytes, with 1 counter and 0 shifted copies
+          retimed    lamp.gif from 300 to 400 ms, with frames of 100 to 150 ms
+
+          Every frame matches the retimed loops exactly.
+
+          """,
+      }
+
+    expect run_command("compile lamp.gif --frame 10 --length 30 -o c") == CommandResult {
+      stdout: """
+        picture    1x1, 10 ms a frame, repeating after 3 frames
+        histories  1, with up to 1 changing in one frame
+        palette    1 of 256 entries, with up to 1 of 128 writes in one frame
+        program    19 bytes, with 1 counter and 0 shifted copies
+        retimed    lamp.gif from 300 to 30 ms, with frames of 10 ms
+
+        Every frame matches the retimed loops exactly.
+
+        """,
+    }
+
+    expect run_command("compile sky.gif lamp.gif --repeat 200 -o d") == message(
+      2,
+      "lamp.gif: a repeat of 200 ms is too short for its 3 frames, which need at least 100 ms each",
+    )
+
+    expect read_file_bytes("d") is none
+  })
+}
+
+test "a repeat has to be a whole number of frames, whatever the lengths are" with scenarios {
+  with_tool(() => {
+    expect run_command("compile wave.gif --repeat 450 --length 10 -o c")
+      == message(2, "--repeat 450 isn't a whole number of 100 ms frames")
+    expect run_command("compile wave.gif --repeat 600 --frame 1200 -o c")
+      == message(2, "--repeat 600 isn't a whole number of 1,200 ms frames")
+    expect read_file_bytes("c") is none
   })
 }

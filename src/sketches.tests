@@ -146,16 +146,19 @@ pub fn plain_frame_time(sketches: [Sketch]) -> Int {
 
 // Tries every length that could be the nearest, or the one that's asked for. It's none if no such
 // length is allowed.
-pub fn plain_retimed(drawn: [Int], frame_time: Int, asked: Int?) -> List<Int>? {
+pub fn plain_retimed(drawn: [Int], frame_time: Int, repeat: Int?, asked: Int?) -> List<Int>? {
   if drawn.size == 1 { return copy drawn }
-  longest = drawn.sum() + drawn.size * frame_time
+  longest = repeat else (drawn.sum() + drawn.size * frame_time)
   lengths: List<Int> = if asked is some(only) {
     [only]
   } else {
     List.filled_by(longest, n => n + 1)
   }
 
-  allowed = lengths.filter(length => length % frame_time == 0 and length / frame_time >= drawn.size)
+  allowed = lengths.filter(length => {
+    length % frame_time == 0 and length / frame_time >= drawn.size and (repeat else 0) % length == 0
+  })
+
   length = try allowed.min_by(each => ((each - drawn.sum()).abs(), -each))
   plain_stretched(drawn, length / frame_time, frame_time)
 }

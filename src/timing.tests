@@ -31,6 +31,16 @@ test "a length is rounded to whole frames, and has one for each that was drawn" 
   expect timing.retimed([7], none) == [7]
 }
 
+test "with a repeat, a length is the nearest that divides it, and the longer of two as near" {
+  timing = Timing { frame_time: 10, repeat: 120 }
+  expect timing.retimed([24, 25], none) == [20, 20]
+  expect timing.retimed([25, 25], none) == [30, 30]
+  expect timing.retimed([900, 900], none) == [60, 60]
+  expect timing.retimed([2; 5], none) == [10, 10, 20, 10, 10]
+  expect timing.retimed([2; 12], none) == [10; 12]
+  expect timing.retimed([2; 13], none) fails :no_room(120)
+}
+
 test "a new delay can be longer than a GIF's longest" {
   expect Timing { frame_time: 40_000 }.retimed([65_535, 65_535], none) == [80_000, 40_000]
 }
@@ -39,9 +49,15 @@ test "retiming matches a plain model" (seed: u32) {
   var rng = random.new(seed)
   drawn: List<Delay> = List.filled_by(1 + rng.below(6), _ => 2 + rng.below(20))
   frame_time = 1 + rng.below(12)
-  timing = Timing { frame_time }
+  repeat: Repeat? = if rng.below(3) == 0 { none } else { frame_time * (1 + rng.below(36)) }
+  timing = Timing { frame_time, repeat }
   for asked in [none, some(1 + rng.below(60)), some(frame_time * (1 + rng.below(12)))] {
     delays: List<Int>? = timing.retimed(drawn, asked).map(delay => Int(delay)) catch _ { none }
-    expect delays == plain_retimed(drawn.map(delay => Int(delay)), frame_time, asked)
+    expect delays == plain_retimed(
+      drawn.map(delay => Int(delay)),
+      frame_time,
+      repeat.map(time => Int(time)),
+      asked,
+    )
   }
 }
