@@ -8,8 +8,8 @@ import random { Rng }
 import ./canvas { Ink, clear }
 import ./history { shortest_loop }
 import ./sketches {
-  Sketch, drawn_at, drawn_histories, plain_frame_time, plain_needs, plain_size, random_loop_time,
-  random_long_sketches, random_sketches, row,
+  Sketch, drawn_at, drawn_histories, plain_frame_time, plain_needs, plain_retimed, plain_size,
+  random_loop_time, random_long_sketches, random_sketches, row,
 }
 
 // wave.gif is three phases of one wave, and lamp.gif blinks red over the middle one.
@@ -759,5 +759,144 @@ test "a repeat has to be a whole number of frames, whatever the lengths are" wit
     expect run_command("compile wave.gif --repeat 600 --frame 1200 -o c")
       == message(2, "--repeat 600 isn't a whole number of 1,200 ms frames")
     expect read_file_bytes("c") is none
+  })
+}
+
+test "the demo can be retimed" with scenarios {
+  with_tool(() => {
+    expect run_command("demo -o .") == CommandResult {}
+    write_file("old.cart", "STIL\x01 cut short")
+    command = "compile sunset.gif waterfall.gif windows.gif"
+    expect run_command("{command} --frame 200 -o old.cart") == CommandResult {
+      stdout: """
+        picture    320x200, 200 ms a frame, repeating after 120 frames
+        histories  76, with up to 74 changing in one frame
+        palette    76 of 256 entries, with up to 74 of 128 writes in one frame
+        program    10,511 bytes, with 43 counters and 32 shifted copies
+        retimed    waterfall.gif from 800 to 1,600 ms, with frames of 200 ms
+        retimed    windows.gif from 3,000 to 6,000 ms, with frames of 200 ms
+
+        Every frame matches the retimed loops exactly.
+
+        """,
+    }
+
+    timing = "--frame 50 --repeat 12000 --length auto --length 600 --length auto"
+    expect run_command("{command} {timing} -o c") == CommandResult {
+      stdout: """
+        picture    320x200, 50 ms a frame, repeating after 240 frames
+        histories  76, with up to 74 changing in one frame
+        palette    76 of 256 entries, with up to 74 of 128 writes in one frame
+        program    11,842 bytes, with 52 counters and 23 shifted copies
+        retimed    waterfall.gif from 800 to 600 ms, with frames of 50 to 100 ms
+
+        Every frame matches the retimed loops exactly.
+
+        """,
+    }
+
+    expect run_command("{command} --repeat 12000 --length auto --length 900 --length auto -o d")
+      == message(2, "waterfall.gif: a length of 900 ms doesn't divide the repeat of 12,000 ms")
+    expect read_file_bytes("d") is none
+
+    drops = row([List.filled_by(13, frame => Ink(if frame == 0 { 0xFFFFFF } else { clear }))])
+    write_file("rain.gif", Sketch { ..drops, delays: [7; 13] }.gif())
+    expect run_command("{command} rain.gif -o d")
+      == too_long("0,0", "10 ms", "sunset.gif (12,000 ms), rain.gif (910 ms)")
+    expect report_end("{command} rain.gif --frame 50 --repeat 12000 -o d")
+      == "retimed    rain.gif from 910 to 1,000 ms, with frames of 50 to 100 ms" + matches_retimed
+  })
+}
+
+fn plain_retimed_line(name: Str, drawn: [Int], delays: [Int]) -> Text {
+  extremes = Set.of([delays.sorted()[0], delays.sorted()[delays.size - 1]])
+  frames = extremes.map(delay => (10 * delay).with_commas()).join(" to ")
+  (was, now) = ((10 * drawn.sum()).with_commas(), (10 * delays.sum()).with_commas())
+  "retimed    {name} from {was} to {now} ms, with frames of {frames} ms"
+}
+
+// Compiles with random timing options, and compares the outcome with the plain model's.
+fn check_retiming(drawn: [Sketch], edit rng: Rng) {
+  var command = compile_command(drawn), frame_time = plain_frame_time(drawn), repeat: Int? = none
+  if rng.below(4) > 0 {
+    frame_time = 1 + rng.below(15)
+    command.add(" --frame {10 * frame_time}")
+  }
+
+  if rng.below(2) == 0 {
+    time = frame_time * [3, 7, 12, 24, 30][rng.below(5)]
+    repeat = time
+    command.add(" --repeat {10 * time}")
+  }
+
+  var lengths = List<Int?>.filled(drawn.size, none)
+  if rng.below(2) == 0 {
+    for edit length in lengths {
+      if rng.below(2) == 0 { length = frame_time * (2 + rng.below(5)) + rng.below(8) / 7 }
+      command.add(if length is some(time) { " --length {10 * time}" } else { " --length auto" })
+    }
+  }
+
+  write_file("c", "")
+  result = run_command(command)
+  var retimed = copy drawn, lines = List<Text>()
+  for n, sketch in drawn {
+    delays = plain_retimed(sketch.delays, frame_time, repeat, lengths[n]) else {
+      expect result.exit_code == 2 and result.stderr.starts_with("stillwater: {n}.gif: ")
+      expect result.stdout == "" and scenarios.read_file("c") == ""
+      return
+    }
+
+    if delays != sketch.delays {
+      lines.push(plain_retimed_line("{n}.gif", sketch.delays, delays))
+    }
+
+    retimed[n].delays = delays
+  }
+
+  original = if lines.is_empty() { "the original" } else { "the retimed loops" }
+  expect result.exit_code == 0 and result.stdout.contains(", {10 * frame_time} ms a frame")
+  expect result.stdout.lines()[4..].map(line => copy line)
+    == lines + ["", "Every frame matches {original} exactly."]
+
+  (width, height) = plain_size(drawn)
+  for pixel, colors in played_histories("c", width, height, 100) {
+    for frame, color in colors {
+      expect color == drawn_at(retimed, pixel % width, pixel / width, frame * frame_time)
+    }
+  }
+}
+
+test "random loops play as the plain model retimes them" (seed: u32) with scenarios {
+  var rng = random.new(seed)
+  with_tool(() => {
+    for _ in 0..4 { check_retiming(random_sketches(edit rng), edit rng) }
+  })
+}
+
+test "with --repeat, no scene is too long or too tangled, and each is back at its start" (seed: u32)
+    with scenarios {
+  var rng = random.new(seed)
+  drawn = random_long_sketches(edit rng)
+  frames = 514 + rng.below(300)
+  limits = "--colors {1 + rng.below(6)} --writes {rng.below(4)}"
+  with_tool(() => {
+    timing = "--frame 40 --repeat {40 * frames}"
+    result = run_command("{compile_command(drawn)} {timing} {limits} --protect 0,0,1,1")
+    expect result.exit_code == 0 and not result.stdout.contains("at most")
+    played = played_histories("c", 5, 3, 2 * frames)
+    expect played.all(colors => colors[..frames] == colors[frames..])
+  })
+}
+
+test "--repeat untangles a scene whose busiest frame can't be found" with scenarios {
+  repeat = each(5300, 554_400, 655_200)
+  with_tool(() => {
+    write_five_loops()
+    loops = "37.gif 41.gif 43.gif 47.gif 53.gif"
+    expect run_command("compile {loops} --colors 9 --writes 1 --repeat {repeat} -o c").exit_code
+      == 0
+    cartridge = rom.decode(read_file_bytes("c") else panic("it was written"))
+    expect cartridge.program.schedules.all(ring => repeat % (100 * ring.size) == 0)
   })
 }
