@@ -257,13 +257,36 @@ fn read_loops(files: Loops, positions: [Position]) -> List<Placed> {
   })
 }
 
+spec fn Compile.sets_timing(self) -> Bool {
+  @frame is not none or @repeat is not none or not @length.is_empty()
+}
+
+spec fn is_asked_for(timing: Timing, loops: [Placed], options: Compile) -> Bool {
+  timing.repeat == options.repeat?.time
+    and if options.frame is some(frame) {
+      timing.frame_time == frame.time
+    } else {
+      every placed in loops { keeps_time(placed.layer.delays, timing.frame_time) }
+    }
+}
+
 fn read_timing(loops: [Placed], options: Compile) -> Timing {
+  claim if succeeds { is_asked_for(result, loops, options) }
+
   frame_time = options.frame?.time else common_frame_time(loops)
   if options.repeat is some(repeat) and repeat.time % frame_time != 0 {
     stop(:bad_input, "--repeat {repeat} isn't a whole number of {in_ms(frame_time)} frames")
   }
 
   Timing { frame_time, repeat: options.repeat?.time }
+}
+
+// Each loop has the frames that were drawn, and the delays that its own length calls for.
+spec fn are_retimed(loops: [Placed], drawn: [Placed], timing: Timing, lengths: [Length]) -> Bool {
+  loops.size == drawn.size and every n, placed in loops {
+    placed.has_frames_of(drawn[n])
+      and timing.gives(placed.layer.delays, drawn[n].layer.delays, lengths.get(n)?.span?.time)
+  }
 }
 
 // Returns the loops with their new delays, and what the report says of those that changed.
@@ -273,12 +296,27 @@ fn retime(
   lengths: [Length],
   files: Loops,
 ) -> (List<Placed>, List<Retimed>) {
+  claim if succeeds { are_retimed(result.0, old loops, timing, lengths) }
+  claim if succeeds {
+    every placed in result.0 { keeps_time(placed.layer.delays, timing.frame_time) }
+  }
+
+  claim if lengths.is_empty()
+      and timing.repeat is none
+      and every placed in old loops { keeps_time(placed.layer.delays, timing.frame_time) } {
+    succeeds and result.0 == old loops and result.1.is_empty()
+  }
+
   if not lengths.is_empty() and lengths.size != loops.size {
     stop(:bad_input, "give --length once for each loop, or not at all")
   }
 
   var retimed = List<Retimed>()
   for n in 0..loops.size {
+    invariant loops.size == (old loops).size
+      and every later in n..loops.size { loops[later] == (old loops)[later] }
+    invariant are_retimed(loops[..n], (old loops)[..n], timing, lengths)
+
     drawn = loops[n].layer.delays
     delays = timing.retimed(drawn, lengths.get(n)?.span?.time) catch e {
       stop(:bad_input, "{files[n].text()}: {timing.explain(e, drawn.size)}")
@@ -351,20 +389,27 @@ fn run_compile(loops: Loops, options: Compile) {
       and every file in options.mask { was_found_apart(file, path) }
   }
 
-  // What's saved loads again, and keeps the promises for these loops, marks and limits.
+  // What's saved loads again, and keeps the promises for these loops, times, marks and limits.
   claim before save(_, file) {
-    any read_loops(files, positions) returned placed {
-      any read_protection(scene, asked) returned protection {
-        files == loops
-          and positions == options.at
-          and asked == options
-          and scene.is_drawn_by(placed)
-          and scene.has_no_spare_history()
-          and rom.decode(file) returns loaded
-          and promises.are_kept(loaded, placed, scene, protection.pixels, Limits {
-            entries: options.colors,
-            writes: options.writes,
-          })
+    any read_loops(files, positions) returned drawn {
+      any retime(_, timing, _, _) returned (placed, _) {
+        any read_protection(scene, asked) returned protection {
+          files == loops
+            and positions == options.at
+            and asked == options
+            and is_asked_for(timing, drawn, options)
+            and are_retimed(placed, drawn, timing, options.length)
+            and (options.sets_timing() or placed == drawn)
+            and scene.frame_time == timing.frame_time
+            and scene.is_drawn_by(placed)
+            and scene.has_no_spare_history()
+            and rom.decode(file) returns loaded
+            and loaded.frame_time == timing.frame_time
+            and promises.are_kept(loaded, placed, scene, protection.pixels, Limits {
+              entries: options.colors,
+              writes: options.writes,
+            })
+        }
       }
     }
   }

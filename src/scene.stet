@@ -54,6 +54,16 @@ spec fn Placed.is_within(self, width: Int, height: Int) -> Bool {
   @left + @layer.width <= width and @top + @layer.height <= height
 }
 
+// It has the same frames, in the same order and at the same place, whatever their delays.
+pub spec fn Placed.has_frames_of(self, other: Placed) -> Bool {
+  @left == other.left
+    and @top == other.top
+    and @layer.width == other.layer.width
+    and @layer.height == other.layer.height
+    and @layer.histories == other.layer.histories
+    and @layer.history_of == other.layer.history_of
+}
+
 // The ink of the last loop that isn't clear there.
 spec fn front_ink(loops: [Placed], x: Int, y: Int, time: Int) -> Ink {
   if loops.is_empty() { return clear }
