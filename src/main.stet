@@ -10,6 +10,7 @@ import ./console { Machine }
 import ./demo
 import ./layer { Layer }
 import ./load
+import ./program { repeats_every }
 import ./promises
 import ./protection { Protection }
 import ./recorder
@@ -414,6 +415,15 @@ fn run_compile(loops: Loops, options: Compile) {
     }
   }
 
+  // With --repeat, it's back at its start after that time, even if it's approximated.
+  claim before save(_, file) {
+    if options.repeat is some(repeat) {
+      rom.decode(file) returns loaded
+        and repeat.time % loaded.frame_time == 0
+        and repeats_every(loaded.program, repeat.time / loaded.frame_time)
+    }
+  }
+
   refuse_to_replace(loops, options.out)
   refuse_to_replace(options.mask, options.out)
   refuse_to_destroy(options.out.path())
@@ -429,6 +439,11 @@ fn run_compile(loops: Loops, options: Compile) {
       compiler.ProtectedTooMuch(too_much) => "the protected areas alone need {too_much.needs}"
       load.Tangled(_) => "too many loops of unrelated lengths overlap to find the busiest frame"
     })
+  }
+
+  if timing.repeat is some(repeat)
+      and not compiled.cartridge.program.is_back_after(repeat / timing.frame_time) {
+    panic("the program doesn't repeat in time")
   }
 
   file = rom.encode(compiled.cartridge)

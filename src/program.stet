@@ -28,6 +28,13 @@ pub fn Program.period(self) -> Int? {
   period
 }
 
+// Whether each counter makes a whole number of turns in so many frames.
+pub fn Program.is_back_after(self, frames: Size) -> Bool {
+  claim if result { repeats_every(self, frames) }
+
+  @schedules.all(ring => frames % ring.size == 0)
+}
+
 // An entry's colors, for one turn of its ring.
 pub fn Program.colors_of(self, entry: Size) -> Schedule {
   require entry < @taps.size
@@ -51,6 +58,12 @@ pub spec fn scheduled(program: Program, frame: Int) -> [Color] {
     schedule = program.schedules[tap.counter]
     schedule[(frame + tap.offset).floor_mod(schedule.size)]
   })
+}
+
+pub spec fn repeats_every(program: Program, frames: Size) -> Bool {
+  every frame: Frame {
+    scheduled(program, frame.number + frames) == scheduled(program, frame.number)
+  }
 }
 
 pub spec fn differences(a: [Color], b: [Color]) -> Int { differences_below(a.size, a, b) }
