@@ -324,7 +324,7 @@ fn retime(
     }
 
     if delays == drawn { continue }
-    retimed.push(Retimed { name: files[n].text(), drawn, delays })
+    retimed.push(Retimed { name: "{system.unquoted_line(files[n].text())}", drawn, delays })
     loops[n].layer.delays = delays
   }
 

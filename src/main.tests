@@ -618,6 +618,16 @@ test "a loop whose delays change is retimed, though its length stays" with scena
   })
 }
 
+test "the report writes an odd name as a message does" with scenarios {
+  name = "café\x1b.gif"
+  with_tool(() => {
+    write_file(name, row([[1, 2]]).gif())
+    expect report_end("compile {name} --length 400 -o c")
+      .starts_with("retimed    café\\x1b.gif from")
+    expect run_command("compile {name} --length 100 -o c").stderr.contains(" café\\x1b.gif: ")
+  })
+}
+
 test "a shorter frame that divides the delays retimes nothing" with scenarios {
   with_tool(() => {
     expect report_end("compile wave.gif --frame 50 -o c")
