@@ -55,6 +55,11 @@ def check_exact(name, width, height, frames):
     run(f"play {name}.cart --frames {len(frames)} -o {name}.out.gif")
 
 
+def check_retimed(name, width, height, timing, frames):
+    assert b"matches the retimed loops exactly" in run(f"compile {name}.gif {timing} --writes 256 -o {name}.cart")
+    assert played(f"{name}.cart", width, height, len(frames)) == [rgb(frame) for frame in frames]
+
+
 def random_pixels(count):
     return random.randbytes(count).translate(bytes(range(128)) * 2)
 
@@ -62,10 +67,15 @@ def random_pixels(count):
 random.seed(1)
 
 stripes = bytes(n // 5 % 128 for n in range(4096 * 3))
-check_exact("wide", 4096, 4096, [b"".join(stripes[y + 5 * n :][:4096] for y in range(4096)) for n in range(3)])
+wide = [b"".join(stripes[y + 5 * n :][:4096] for y in range(4096)) for n in range(3)]
+check_exact("wide", 4096, 4096, wide)
+check_retimed("wide", 4096, 4096, "--frame 50 --repeat 200", [wide[0], wide[1], wide[1], wide[2]])
 
 ring = random_pixels(65535) * 2
-check_exact("long", 16, 16, [ring[n : n + 256] for n in range(65535)])
+long = [ring[n : n + 256] for n in range(65535)]
+check_exact("long", 16, 16, long)
+check_retimed("long", 16, 16, "--frame 10 --repeat 655350", long + long[:1])
+check_retimed("long", 16, 16, "--frame 655350", long)
 
 noise = [random_pixels(320 * 200) for _ in range(64)]
 save_gif("noise.gif", 320, 200, noise)
