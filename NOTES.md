@@ -29,12 +29,12 @@ In all the other rules, here and below, the retimed loops count as what I drew.
 - `compile` replaces an ordinary file, directly or through a link, only if it's empty or begins with `STIL` and the version byte, 1. Any other, or one that can't be read, gives exit 2. It looks before it reads the loops, and again just before it writes.
 - The console's frame is `--frame`. Without that, it's the longest time that divides the drawn delays of all the GIFs with more than one frame, or 100 ms if there are none, whatever `--length` and `--repeat` say. The write budget is for each such frame.
 - A GIF's delay of 0 or 10 ms counts as 100 ms, as in browsers. A retimed delay of 10 ms really is 10 ms.
-- `--frame`, `--length` and `--repeat` each take a multiple of 10 ms, from 10 to 655,350. `--repeat` has to be a whole number of console frames, and `--length` is given for each loop, or none. Any misuse gives exit 2, and names the option.
+- `--frame`, `--length` and `--repeat` each take a multiple of 10 ms, from 10 to 655,350. `--repeat` has to be a whole number of console frames, and `--length` is given for each loop, or none. Any misuse gives exit 2, and names the option. If `--frame` or `--repeat` is given twice, the last one counts, as with `--colors`.
 - A length is allowed if it's a whole number of console frames, has at least one for each drawn frame, and divides any `--repeat`. `auto` takes the allowed length that's nearest to the drawn one, and the longer of two as near. Such a length, or one of its delays, may be over 655,350 ms.
 - A length that isn't allowed, or a loop that has none that is, gives exit 2, and names the first such loop and why. A misused option is reported ahead of that.
 - Masks and one-frame GIFs are never retimed, and such a loop's `--length` is ignored.
 - The drawn delays are stretched in proportion to fill the length. Each drawn frame starts on the console frame that's nearest to its stretched time, the later of two as near. But it starts at least one after the frame before it, and early enough to leave one for each frame after it.
-- A loop is retimed if any of its delays changed, even if its length didn't. Each such loop gets a line after the report's `program` line, backmost first, with its old and new lengths and its shortest and longest new delays. An exact scene then "matches the retimed loops".
+- A loop is retimed if any of its delays changed, even if its length didn't. Each such loop gets a line after the report's `program` line, backmost first, with its old and new lengths and its shortest and longest new delays. An exact scene then "matches the retimed loops". Control characters in a loop's name are escaped, as in messages.
 - A played GIF keeps the artist's time. If the console's frame is 10 ms, frames that look the same are joined. A change that comes only 10 ms after another waits 10 ms more, with a warning, and a last picture of 10 ms is held for 20. PPM output always has every frame.
 - A GIF that's cut short or damaged is refused whole, even if its first frames could be read.
 - A GIF's background color and repeat count are ignored. Where no loop has drawn, the screen is black.
