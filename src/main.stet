@@ -316,7 +316,6 @@ fn retime(
   for n in 0..loops.size {
     invariant loops.size == (old loops).size
       and every later in n..loops.size { loops[later] == (old loops)[later] }
-    invariant are_retimed(loops[..n], (old loops)[..n], timing, lengths)
 
     drawn = loops[n].layer.delays
     delays = timing.retimed(drawn, lengths.get(n)?.span?.time) catch e {

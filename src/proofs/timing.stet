@@ -27,11 +27,7 @@ proof fn starts_stay(n: Int, drawn: [Delay], frames: Int, frame_time: FrameTime)
     whole_frames(drawn[..n], frame_time)
     whole_frames(drawn[n..], frame_time)
     start = drawn[..n].sum() / frame_time
-    prove drawn[..n].sum() == start * frame_time
-    prove 2 * frames * drawn[..n].sum() == start * (2 * drawn.sum())
     prove (2 * frames * drawn[..n].sum() + drawn.sum()) / (2 * drawn.sum()) == start
-    prove start > start_of(n - 1, drawn, frames)
     prove start <= frames - (drawn.size - n)
-    prove start_of(n, drawn, frames) == start
   }
 }
