@@ -298,6 +298,12 @@ fn retime(
   files: Loops,
 ) -> (List<Placed>, List<Retimed>) {
   claim if succeeds { are_retimed(result.0, old loops, timing, lengths) }
+  claim if fails and (lengths.is_empty() or lengths.size == (old loops).size) {
+    any n, placed in old loops {
+      timing.rules_out(placed.layer.delays, lengths.get(n)?.span?.time)
+    }
+  }
+
   claim if succeeds {
     every placed in result.0 { keeps_time(placed.layer.delays, timing.frame_time) }
   }

@@ -63,18 +63,19 @@ pub spec fn Timing.gives(self, delays: [Delay], drawn: [Delay], asked: Int?) -> 
     and are_stretched(delays, drawn, length / @frame_time, @frame_time)
 }
 
+// The loop moves, and no length that would do is allowed.
+pub spec fn Timing.rules_out(self, drawn: [Delay], asked: Int?) -> Bool {
+  drawn.size > 1 and every length: Int {
+    if asked is none or asked == length { not @allows(length, drawn.size) }
+  }
+}
+
 // A loop's new delays, for the length that was asked for, or else the nearest that's allowed. A
 // still picture keeps the one that it has.
 pub fn Timing.retimed(self, drawn: [Delay], asked: Int?) -> List<Delay> fails BadLength {
   require drawn.size > 0
   claim if succeeds { @gives(result, drawn, asked) }
-
-  // It's refused only if no length that would do is allowed.
-  claim if fails {
-    drawn.size > 1 and every length: Int {
-      if asked is none or asked == length { not @allows(length, drawn.size) }
-    }
-  }
+  claim if fails { @rules_out(drawn, asked) }
 
   // No drawn frame is dropped, or shares one of the console's with another.
   claim if succeeds { result.size == drawn.size }
