@@ -3,8 +3,7 @@
 ## Open questions
 These were decided here. The owner may want other answers.
 
-- **Should a played GIF show a frame that was retimed to 10 ms?** It may not. The cartridge and `--ppm` have every frame, but browsers hold a 10 ms picture for 100, so `play` keeps the time, skips some such frames, and warns as it always has. The alternative is to show them all, and play slow. A `--frame` of 20 or more avoids it.
-- **Is a `--length` such as 75 ignored for a one-frame loop?** It isn't: it's no MS at all, so it's refused as a misuse of the option. Any well-formed one is ignored.
+- **May `--map` replace the map of an earlier compile?** It may not, unless the new map is the same, byte for byte. Rule 7 lets `compile` destroy only cartridges, the ticket doesn't lift it, and a map may since have been trimmed or kept as a mask. So remove the old map, or give a new name. The alternative is to stamp each map with a checksum, and replace those that are untouched, which needs an exception to rule 7.
 
 ## Rules that must always hold
 1. The picture never changes while it plays. Only the palette does.
@@ -18,6 +17,8 @@ These were decided here. The owner may want other answers.
 9. A scene within the console's limits, with an entry for each history and a write for each that ever changes, always compiles, and plays exactly.
 10. Retiming never drops, reorders or blends the frames that I drew, and every pass of a loop takes exactly its new length.
 11. With `--repeat`, the cartridge is back at its start after that time, even if it's approximated. The scene is never refused for the counter's limit, or because its busiest frame is too hard to find.
+12. A pixel of the map is black exactly when it plays as I drew it, in every frame.
+13. The cartridge and the report that I get with `--map` are the same as without it.
 
 In all the other rules, here and below, the retimed loops count as what I drew.
 
@@ -25,17 +26,20 @@ In all the other rules, here and below, the retimed loops count as what I drew.
 - The loops are GIF layers of one scene, each with its own length and speed, and they compile to one cartridge.
 - A scene fits if no pixel is past the counter's limit, it has no more different histories than the palette has entries, and in no frame do more of them change color than the write budget allows. A shifted copy shares its schedule, but needs its own entry and its own writes.
 - If the protected areas alone don't fit, the compiler says how many entries and writes they need.
-- A refusal writes nothing, and leaves the output file as it was.
+- A refusal writes nothing, and leaves the files of `-o` and `--map` as they were.
 - `compile` replaces an ordinary file, directly or through a link, only if it's empty or begins with `STIL` and the version byte, 1. Any other, or one that can't be read, gives exit 2. It looks before it reads the loops, and again just before it writes.
+- The map is a GIF of one frame, of the picture's size, with no transparency. An approximated pixel is blue if its history's error, as the report prints it, is below 4.00, even at 0.00. It's yellow from 4.00, and red from 16.00. Every history is mapped, with or without `--all`.
+- `--map` gives exit 2 if it's `-`, a loop, a mask or the file of `-o`, before the loops are read. It gives exit 2 for any other file that `-o` couldn't replace, once the scene has compiled and before anything is written. But a file that already holds this very map is accepted, and left as it is.
+- The cartridge is saved first, then the map, and then the report is printed. If the map can't be saved, that's exit 3, with its name and no report. So it is if its name turns out, only once the cartridge is saved, to lead to that or to a file that can't be replaced.
 - The console's frame is `--frame`. Without that, it's the longest time that divides the drawn delays of all the GIFs with more than one frame, or 100 ms if there are none, whatever `--length` and `--repeat` say. The write budget is for each such frame.
 - A GIF's delay of 0 or 10 ms counts as 100 ms, as in browsers. A retimed delay of 10 ms really is 10 ms.
 - `--frame`, `--length` and `--repeat` each take a multiple of 10 ms, from 10 to 655,350. `--repeat` has to be a whole number of console frames, and `--length` is given for each loop, or none. Any misuse gives exit 2, and names the option. If `--frame` or `--repeat` is given twice, the last one counts, as with `--colors`.
 - A length is allowed if it's a whole number of console frames, has at least one for each drawn frame, and divides any `--repeat`. `auto` takes the allowed length that's nearest to the drawn one, and the longer of two as near. Such a length, or one of its delays, may be over 655,350 ms.
 - A length that isn't allowed, or a loop that has none that is, gives exit 2, and names the first such loop and why. A misused option is reported ahead of that.
-- Masks and one-frame GIFs are never retimed, and such a loop's `--length` is ignored.
+- Masks and one-frame GIFs are never retimed, and such a loop's `--length` is ignored if it's well formed. One such as 75 is still a misuse.
 - The drawn delays are stretched in proportion to fill the length. Each drawn frame starts on the console frame that's nearest to its stretched time, the later of two as near. But it starts at least one after the frame before it, and early enough to leave one for each frame after it.
 - A loop is retimed if any of its delays changed, even if its length didn't. Each such loop gets a line after the report's `program` line, backmost first, with its old and new lengths and its shortest and longest new delays. An exact scene then "matches the retimed loops". Control characters in a loop's name are escaped, as in messages.
-- A played GIF keeps the artist's time. If the console's frame is 10 ms, frames that look the same are joined. A change that comes only 10 ms after another waits 10 ms more, with a warning, and a last picture of 10 ms is held for 20. PPM output always has every frame.
+- A played GIF keeps the artist's time. If the console's frame is 10 ms, frames that look the same are joined. A change that comes only 10 ms after another waits 10 ms more, so a picture of 10 ms may be skipped. The warning then ends with "some changes come 10 ms late, or are skipped. Try --ppm". A last picture of 10 ms is held for 20. PPM output always has every frame.
 - A GIF that's cut short or damaged is refused whole, even if its first frames could be read.
 - A GIF's background color and repeat count are ignored. Where no loop has drawn, the screen is black.
 - The picture reaches from 0,0 to the furthest edge of any loop.
