@@ -494,7 +494,7 @@ fn run_play(file: cli.File, options: Play) {
 
   if has_waited {
     Log.line(
-      "stillwater: a GIF can't show a picture for only 10 ms, so some changes come 10 ms late"
+      "stillwater: a GIF can't show a picture for only 10 ms, so some changes come 10 ms late, or are skipped. Try --ppm"
     )
   }
 

@@ -255,7 +255,8 @@ test "a picture can last for longer than a GIF's longest delay" with scenarios {
   })
 }
 
-const late_warning = "a GIF can't show a picture for only 10 ms, so some changes come 10 ms late"
+const late_warning = "a GIF can't show a picture for only 10 ms, "
+  + "so some changes come 10 ms late, or are skipped. Try --ppm"
 
 test "protection that can't be honored is refused" with scenarios {
   with_tool(() => {
