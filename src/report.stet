@@ -13,9 +13,12 @@ const short_list = 10
 // A history is named by its first pixel, and lies within `bounds`.
 data Place { first: Area = nowhere, bounds: Area = nowhere }
 
-data Approximation { id: Size, pixels: Int, squared_error: F64 }
+pub data Approximation { id: Size, pixels: Int, squared_error: F64 }
 
 fn Approximation.harm(self) -> F64 { @squared_error * F64(@pixels) }
+
+// The root mean square, as the report prints it.
+pub fn Approximation.error(self) -> Text { @squared_error.sqrt().to_fixed(2) }
 
 // A loop whose delays were changed.
 pub data Retimed { name: Text, drawn: List<Delay>, delays: List<Delay> }
@@ -82,7 +85,7 @@ fn verdict(scene: Scene, compiled: Compiled, original: Str, lists_all: Bool) -> 
     }
 
     place = places[each.id]
-    error = each.squared_error.sqrt().to_fixed(2)
+    error = each.error()
     text.add(line(place.name(), "{each.pixels}", error, "{place.bounds}", "entry {entry}, {fate}"))
   }
 
@@ -98,7 +101,7 @@ fn line(name: Str, pixels: Str, error: Str, bounds: Str, fate: Str) -> Text {
 }
 
 // The most visible come first.
-fn approximations(scene: Scene, compiled: Compiled) -> List<Approximation> {
+pub fn approximations(scene: Scene, compiled: Compiled) -> List<Approximation> {
   require compiled.is_exact.size == scene.histories.size
   claim every id in 0..scene.histories.size {
     result.count(each => each.id == id) == Int(not compiled.is_exact[id])
