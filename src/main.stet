@@ -8,6 +8,7 @@ import ./cartridge { Cartridge, FrameTime, WriteBudget }
 import ./compiler { Limits, PaletteSize }
 import ./console { Machine }
 import ./demo
+import ./error_map
 import ./layer { Layer }
 import ./load
 import ./program { repeats_every }
@@ -19,9 +20,11 @@ import ./rom
 import ./scene { Placed, Scene, common_frame_time, keeps_time }
 import ./timing { Timing, in_ms }
 
-// These are the only ways that anything is written. Only `save` and `run_play` can replace a file.
-claim never uses files except [files.read, save, run_play, io.make_folders, io.save_new]
+// These are the only ways that anything is written. Only `save`, `save_map` and `run_play` can
+// replace a file.
+claim never uses files except [files.read, save, save_map, run_play, io.make_folders, io.save_new]
 claim never uses save except [run_compile]
+claim never uses save_map except [run_compile]
 
 // Compiles looping GIFs into one picture that never changes, and plays it by changing its palette.
 type Command =
@@ -46,6 +49,7 @@ data Compile {
   protect: List<Rectangle>,   // an area that's never approximated
   mask: List<cli.File>,       // a GIF whose drawn pixels are never approximated
   all: Bool,                  // list every approximated history, and not just the most visible
+  map: cli.File?,             // a GIF to write, which shows where the picture was approximated
 }
 
 Compile is cli.Cli {
@@ -235,6 +239,34 @@ fn save(path: Path, contents: [u8]) {
   io.save(path, contents) catch e { stop(:lost_output, e.unquoted()) }
 }
 
+// The map needs a file of its own, even if there's no cartridge yet.
+fn refuse_to_share(cartridge: cli.File, map: Path) {
+  claim if succeeds { was_found_apart(cartridge, map) }
+
+  out = cartridge.path()
+  is_same = (io.is_same_file(out, map)
+      or (io.is_within(map, out) and io.is_within(out, map))) catch e {
+    stop(:lost_output, e.unquoted())  // A name that can't be looked up can't be saved to.
+  }
+
+  if is_same { stop(:bad_input, "-o and --map both name {map}") }
+}
+
+fn save_map(path: Path, gif: [u8], cartridge: cli.File) {
+  // Neither the cartridge nor any of the artist's other files is ever lost.
+  claim before io.save(replaced, _, _) {
+    replaced == path and was_found_apart(cartridge, replaced) and was_found_replaceable(replaced)
+  }
+
+  claim never uses files except [files.read, io.save]
+
+  // A link that led nowhere may now lead to the cartridge. With that saved, it's too late to
+  // refuse.
+  refuse_to_share(cartridge, path) catch e { stop(:lost_output, e.message) }
+  refuse_to_destroy(path) catch e { stop(:lost_output, e.message) }
+  io.save(path, gif) catch e { stop(:lost_output, e.unquoted()) }
+}
+
 fn print(text: Str) {
   io.write_stdout(text) catch e { stop(:lost_output, e.unquoted()) }
 }
@@ -395,6 +427,16 @@ fn run_compile(loops: Loops, options: Compile) {
       and every file in options.mask { was_found_apart(file, path) }
   }
 
+  // Nor does the map. It goes where it was asked for, and only once the cartridge is saved.
+  claim before save_map(path, _, cartridge) {
+    options.map is some(map)
+      and path == map.path()
+      and cartridge == options.out
+      and save returned _
+      and (every file in loops { was_found_apart(file, path) })
+      and every file in options.mask { was_found_apart(file, path) }
+  }
+
   // What's saved loads again, and keeps the promises for these loops, times, marks and limits.
   claim before save(_, file) {
     any read_loops(files, positions) returned drawn {
@@ -432,6 +474,12 @@ fn run_compile(loops: Loops, options: Compile) {
   refuse_to_replace(loops, options.out)
   refuse_to_replace(options.mask, options.out)
   refuse_to_destroy(options.out.path())
+  if options.map is some(map) {
+    refuse_to_share(options.out, map.path())
+    refuse_to_replace(loops, map)
+    refuse_to_replace(options.mask, map)
+  }
+
   drawn = read_loops(loops, options.at)
   timing = read_timing(drawn, options)
   (placed, retimed) = retime(drawn, timing, options.length, loops)
@@ -460,7 +508,12 @@ fn run_compile(loops: Loops, options: Compile) {
     protection.pixels,
     limits,
   )
+  if options.map is some(map) { refuse_to_destroy(map.path()) }
   save(options.out.path(), file)
+  if options.map is some(map) {
+    save_map(map.path(), error_map.gif(scene, compiled), options.out)
+  }
+
   print(report.describe(scene, retimed, compiled, limits, options.all))
 }
 

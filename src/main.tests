@@ -911,3 +911,161 @@ test "--repeat untangles a scene whose busiest frame can't be found" with scenar
     expect cartridge.program.schedules.all(ring => repeat % (100 * ring.size) == 0)
   })
 }
+
+// ## The map
+
+// Each pixel's color in a saved map, which has to be one frame of this size.
+fn map_colors(name: Str, width: Int, height: Int) -> List<Ink> {
+  map = Layer.from_gif(read_file_bytes(name) else panic("it was written"))
+  expect map.width == width and map.height == height and map.delays.size == 1
+  map.history_of.map(id => map.histories[id][0])
+}
+
+// Saves five grays of one pixel each, and returns a command that compiles them in a row.
+fn compile_grays() -> Text {
+  var command = "compile -o row.cart"
+  for x, gray in [0x202020, 0x232323, 0x242424, 0x2F2F2F, 0x303030] {
+    write_file("{x}.gif", still(1, [Ink(gray)]).gif())
+    command.add(" {x}.gif --at {x},0")
+  }
+
+  command
+}
+
+test "the map shows each error's color, and can be given back as a mask" with scenarios {
+  with_tool(() => {
+    command = compile_grays()
+    expect run_command("{command} --colors 1 --protect 0,0,1,1 --map map.gif") == CommandResult {
+      stdout: """
+        picture    5x1, 100 ms a frame, repeating after 1 frame
+        histories  5, with up to 0 changing in one frame
+        palette    1 of 1 entries, with up to 0 of 128 writes in one frame
+        program    5 bytes, with 0 counters and 0 shifted copies
+
+        Approximated: 4 histories, in 4 of 5 pixels. No protected pixel is among them.
+
+        history at   pixels  error  within           shown as
+        4,0               1  16.00  4,0,1,1          entry 0, merged into the history at 0,0
+        3,0               1  15.00  3,0,1,1          entry 0, merged into the history at 0,0
+        2,0               1   4.00  2,0,1,1          entry 0, merged into the history at 0,0
+        1,0               1   3.00  1,0,1,1          entry 0, merged into the history at 0,0
+
+        """,
+    }
+
+    expect map_colors("map.gif", 5, 1) == [0x000000, 0x0000FF, 0xFFFF00, 0xFFFF00, 0xFF0000]
+    expect run_command("compile map.gif -o map.cart") == CommandResult {
+      stdout: """
+        picture    5x1, 100 ms a frame, repeating after 1 frame
+        histories  4, with up to 0 changing in one frame
+        palette    4 of 256 entries, with up to 0 of 128 writes in one frame
+        program    17 bytes, with 0 counters and 0 shifted copies
+
+        Every frame matches the original exactly.
+
+        """,
+    }
+
+    expect run_command("list map.cart").stdout
+      == "000 still #000000\n001 still #0000ff\n002 still #ffff00\n003 still #ff0000\n"
+    expect run_command("{command} --colors 3 --mask map.gif --map second.gif")
+      == message(1, "the protected areas alone need 4 entries, and 0 writes in one frame")
+    expect run_command("compile second.gif -o second.cart")
+      == message(2, "second.gif: no such file or folder")
+  })
+}
+
+test "an exact scene gets an all-black map, though it's retimed" with scenarios {
+  with_tool(() => {
+    write_file("blink.gif", row([[0x102030, 0x706050, 0x706050], [clear, clear, 0x706050]]).gif())
+    expect run_command("compile blink.gif --length 600 -o c --map clean.gif") == CommandResult {
+      stdout: """
+        picture    2x1, 100 ms a frame, repeating after 6 frames
+        histories  2, with up to 2 changing in one frame
+        palette    2 of 256 entries, with up to 2 of 128 writes in one frame
+        program    29 bytes, with 2 counters and 0 shifted copies
+        retimed    blink.gif from 300 to 600 ms, with frames of 200 ms
+
+        Every frame matches the retimed loops exactly.
+
+        """,
+    }
+
+    expect map_colors("clean.gif", 2, 1) == [0, 0]
+    expect run_command("compile blink.gif --mask clean.gif -o masked.cart")
+      == message(2, "clean.gif: the mask marks no pixel")
+  })
+}
+
+test "a map that can't be saved is named, and there's no report" with scenarios {
+  name = each("nowhere/map.gif", "art", "wave.gif/map.gif", "circle")
+  with_tool(() => {
+    write_file("art/notes", "ideas")
+    file_details.make_symlink("circle", "circle")
+    result = run_command("compile wave.gif -o c --map {name}")
+    expect result.exit_code == 3 and result.stdout == ""
+    expect result.stderr.starts_with("stillwater: {name}: ")
+  })
+}
+
+test "the map can't go to standard output" with scenarios {
+  with_tool(() => {
+    result = run_command("compile wave.gif -o c --map -")
+    expect result.exit_code == 2 and result.stdout == "" and result.stderr.contains("--map")
+    expect read_file_bytes("c") is none and read_file_bytes("-") is none
+  })
+}
+
+test "the map never replaces a loop, a mask or another of the artist's files" with scenarios {
+  with_tool(() => {
+    write_file("notes", "STILL LIFE\n")
+    file_details.make_symlink("lamp.gif", "link")
+    names = ["wave.gif", "lamp.gif", "notes"]
+    had = names.map(name => read_file_bytes(name))
+    expect run_command("compile wave.gif -o c --map ./wave.gif")
+      == message(2, "writing ./wave.gif would replace wave.gif")
+    expect run_command("compile wave.gif --mask lamp.gif -o c --map link")
+      == message(2, "writing link would replace lamp.gif")
+    for name in ["lamp.gif", "link", "notes"] {
+      expect run_command("compile -o c --map {name} wave.gif") == not_a_cartridge(name)
+    }
+
+    expect names.map(name => read_file_bytes(name)) == had and read_file_bytes("c") is none
+  })
+}
+
+test "the map never replaces its own cartridge" with scenarios {
+  with_tool(() => {
+    expect run_command("compile wave.gif -o c --map ./c")
+      == message(2, "-o and --map both name ./c")
+    expect read_file_bytes("c") is none
+
+    file_details.make_symlink("c", "link")
+    expect run_command("compile wave.gif -o c --map link")
+      == message(3, "-o and --map both name link")
+    expect run_command("compile lamp.gif -o c --map link")
+      == message(2, "-o and --map both name link")
+
+    file_details.make_hard_link("c", "twin")
+    expect run_command("compile lamp.gif -o c --map twin")
+      == message(2, "-o and --map both name twin")
+    expect rom.decode(read_file_bytes("c") else panic("it was written")).width == 3
+  })
+}
+
+test "the map may replace an empty file or another cartridge, as -o may" with scenarios {
+  had = each("", "STIL\x01 cut short")
+  with_tool(() => {
+    write_file("old", had)
+    expect run_command("compile wave.gif -o c --map old").exit_code == 0
+    expect map_colors("old", 3, 1) == [0, 0, 0]
+  })
+}
+
+test "there's no map without a cartridge" with scenarios {
+  with_tool(() => {
+    expect run_command("compile wave.gif -o lamp.gif --map m") == not_a_cartridge("lamp.gif")
+    expect run_command("compile wave.gif -o nowhere/c --map m").exit_code == 3
+    expect read_file_bytes("m") is none
+  })
+}
