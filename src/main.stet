@@ -252,6 +252,22 @@ fn refuse_to_share(cartridge: cli.File, map: Path) {
   if is_same { stop(:bad_input, "-o and --map both name {map}") }
 }
 
+fn holds(path: Path, contents: [u8]) -> Bool {
+  io.stat(path) is some(found)
+    and found.kind == :file
+    and found.size == contents.size
+    and io.read(path) == contents
+}
+
+// Returns none if this very map is already there. Any other is the artist's, who may have trimmed
+// it or kept it as a mask.
+fn map_to_save(path: Path, take gif: List<u8>) -> List<u8>? {
+  is_there = holds(path, gif) catch _ { false }
+  if is_there { return none }
+  refuse_to_destroy(path) catch e { stop(e.trouble, "{e.message}. Give --map a new name") }
+  gif
+}
+
 fn save_map(path: Path, gif: [u8], cartridge: cli.File) {
   // Neither the cartridge nor any of the artist's other files is ever lost.
   claim before io.save(replaced, _, _) {
@@ -260,8 +276,7 @@ fn save_map(path: Path, gif: [u8], cartridge: cli.File) {
 
   claim never uses files except [files.read, io.save]
 
-  // A link that led nowhere may now lead to the cartridge. With that saved, it's too late to
-  // refuse.
+  // A link that led nowhere may now lead to the cartridge, but it's too late for a refusal.
   refuse_to_share(cartridge, path) catch e { stop(:lost_output, e.message) }
   refuse_to_destroy(path) catch e { stop(:lost_output, e.message) }
   io.save(path, gif) catch e { stop(:lost_output, e.unquoted()) }
@@ -508,11 +523,16 @@ fn run_compile(loops: Loops, options: Compile) {
     protection.pixels,
     limits,
   )
-  if options.map is some(map) { refuse_to_destroy(map.path()) }
-  save(options.out.path(), file)
-  if options.map is some(map) {
-    save_map(map.path(), error_map.gif(scene, compiled), options.out)
+
+  // The map's file is looked at before anything is saved, so that a refusal writes nothing.
+  new_map = if options.map is some(map) {
+    map_to_save(map.path(), error_map.gif(scene, compiled))
+  } else {
+    none
   }
+
+  save(options.out.path(), file)
+  if options.map is some(map) and new_map is some(gif) { save_map(map.path(), gif, options.out) }
 
   print(report.describe(scene, retimed, compiled, limits, options.all))
 }

@@ -1016,6 +1016,10 @@ test "the map can't go to standard output" with scenarios {
   })
 }
 
+fn taken(name: Str) -> CommandResult {
+  message(2, "writing {name} would replace a file that isn't a cartridge. Give --map a new name")
+}
+
 test "the map never replaces a loop, a mask or another of the artist's files" with scenarios {
   with_tool(() => {
     write_file("notes", "STILL LIFE\n")
@@ -1027,7 +1031,7 @@ test "the map never replaces a loop, a mask or another of the artist's files" wi
     expect run_command("compile wave.gif --mask lamp.gif -o c --map link")
       == message(2, "writing link would replace lamp.gif")
     for name in ["lamp.gif", "link", "notes"] {
-      expect run_command("compile -o c --map {name} wave.gif") == not_a_cartridge(name)
+      expect run_command("compile -o c --map {name} wave.gif") == taken(name)
     }
 
     expect names.map(name => read_file_bytes(name)) == had and read_file_bytes("c") is none
@@ -1060,6 +1064,31 @@ test "the map may replace an empty file or another cartridge, as -o may" with sc
     expect run_command("compile wave.gif -o c --map old").exit_code == 0
     expect map_colors("old", 3, 1) == [0, 0, 0]
   })
+}
+
+test "a compile can be run again, but a different map is kept" with scenarios {
+  with_tool(() => {
+    command = "{compile_grays()} --colors 1 --map map.gif"
+    first = run_command("{command} --protect 0,0,1,1")
+    (map, cartridge) = (read_file_bytes("map.gif"), read_file_bytes("row.cart"))
+    write_file("row.cart", "")
+    expect first.exit_code == 0 and run_command("{command} --protect 0,0,1,1") == first
+    expect run_command("{command} --protect 4,0,1,1") == taken("map.gif")
+    expect run_command("{command} --protect 0,0,2,1").exit_code == 1
+    expect read_file_bytes("map.gif") == map and read_file_bytes("row.cart") == cartridge
+
+    // This edit leaves the file's size as it was.
+    edited = (map else panic("it was written")).replace([0xFF, 0xFF, 0], [0, 0, 0])
+    write_file("map.gif", edited)
+    expect run_command("{command} --protect 0,0,1,1") == taken("map.gif")
+    expect read_file_bytes("map.gif") == edited
+  })
+}
+
+test "whatever fails, a map is written whole or not at all" with scenarios {
+  with_tool(() => check_all_or_nothing("compile wave.gif --colors 1 -o c --map m", ignored_files: [
+    "c",
+  ]))
 }
 
 test "there's no map without a cartridge" with scenarios {
