@@ -9,7 +9,7 @@ import ./canvas { Ink, clear }
 import ./history { shortest_loop }
 import ./sketches {
   Sketch, drawn_at, drawn_histories, plain_frame_time, plain_needs, plain_retimed, plain_size,
-  random_loop_time, random_long_sketches, random_sketches, row,
+  plain_squared_error, random_loop_time, random_long_sketches, random_sketches, row,
 }
 
 // wave.gif is three phases of one wave, and lamp.gif blinks red over the middle one.
@@ -1096,5 +1096,58 @@ test "there's no map without a cartridge" with scenarios {
     expect run_command("compile wave.gif -o lamp.gif --map m") == not_a_cartridge("lamp.gif")
     expect run_command("compile wave.gif -o nowhere/c --map m").exit_code == 3
     expect read_file_bytes("m") is none
+  })
+}
+
+// An error prints as 4.00 from 3.995 up.
+fn plain_map_color(drawn: [u32], played: [u32]) -> Ink {
+  if played == drawn { return 0x000000 }
+  error = plain_squared_error(drawn, played).sqrt()
+  if error >= 15.995 { 0xFF0000 } else if error >= 3.995 { 0xFFFF00 } else { 0x0000FF }
+}
+
+// Their colors are dim, so that the errors fall on each side of 4 and 16.
+fn random_dim_sketches(edit rng: Rng) -> List<Sketch> {
+  var drawn = random_sketches(edit rng)
+  for edit sketch in drawn {
+    for edit frame in sketch.frames {
+      for edit ink in frame {
+        if ink != clear { ink = 0x010101 * (ink % 37) }
+      }
+    }
+  }
+
+  drawn
+}
+
+test "a random scene's map says how it plays, and changes nothing else" (seed: u32) with scenarios {
+  var rng = random.new(seed)
+  drawn = random_dim_sketches(edit rng)
+  (width, height) = plain_size(drawn)
+  frame_time = [1, 2, 4, 9][rng.below(4)]  // Each divides the repeat, as it has to.
+  retimed = drawn.map(sketch => Sketch {
+    ..sketch,
+    delays: plain_retimed(sketch.delays, frame_time, random_loop_time, none) else panic("it fits"),
+  })
+
+  timing = "--frame {10 * frame_time} --repeat {10 * random_loop_time}"
+  limits = "--colors {1 + rng.below(8)} --writes {1 + rng.below(5)} --protect 0,0,1,1"
+  listing = ["", " --all"][rng.below(2)]
+  with_tool(() => {
+    command = "{compile_command(drawn)} {timing} {limits}{listing}"
+    without = run_command(command)
+    cartridge = read_file_bytes("c")
+    write_file("c", "")
+    expect without.exit_code == 0 and run_command("{command} --map m") == without
+    expect read_file_bytes("c") == cartridge
+
+    played = played_histories("c", width, height, random_loop_time / frame_time + 1)
+    for pixel, color in map_colors("m", width, height) {
+      original = List.filled_by(played[pixel].size, frame => {
+        drawn_at(retimed, pixel % width, pixel / width, frame * frame_time)
+      })
+
+      expect color == plain_map_color(original, played[pixel])
+    }
   })
 }

@@ -1,6 +1,9 @@
 import random
 import ./canvas { Ink }
-import ./sketches { drawn_histories, plain_needs, played_histories, random_sketches, row, scene_of }
+import ./sketches {
+  drawn_histories, plain_needs, plain_squared_error, played_histories, random_sketches, row,
+  scene_of,
+}
 
 fn report_of(histories: [List<Ink>], limits: Limits, lists_all: Bool = false) -> Text {
   scene = scene_of([row(histories)])
@@ -65,19 +68,6 @@ test "the ten that are listed are the most visible, by their error and their pix
   report = report_of(blues.map(blue => [Ink(blue)].list()), Limits { entries: 1, writes: 0 })
   expect listed(report).map(words => words[0])
     == ["3,0", "8,0", "4,0", "10,0", "1,0", "12,0", "13,0", "11,0", "9,0", "7,0"]
-}
-
-// The mean squared error, in which red, green and blue count 3, 4 and 2. The last frame is the
-// first one again.
-fn plain_squared_error(drawn: [u32], played: [u32]) -> F64 {
-  var total = 0
-  for frame in 1..drawn.size {
-    for (place, weight) in [(0x1_0000, 3), (0x100, 4), (1, 2)] {
-      total += weight * (Int(drawn[frame]) / place % 256 - Int(played[frame]) / place % 256).pow(2)
-    }
-  }
-
-  F64(total) / F64(9 * (drawn.size - 1))
 }
 
 test "the report lists just the histories that play wrong, the most visible first" (seed: u32) {

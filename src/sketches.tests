@@ -218,6 +218,19 @@ pub fn plain_needs(pixels: [List<u32>]) -> Needs {
   Needs { entries: histories.size, writes }
 }
 
+// The mean squared error, in which red, green and blue count 3, 4 and 2. The last frame is the
+// first one again.
+pub fn plain_squared_error(drawn: [u32], played: [u32]) -> F64 {
+  var total = 0
+  for frame in 1..drawn.size {
+    for (place, weight) in [(0x1_0000, 3), (0x100, 4), (1, 2)] {
+      total += weight * (Int(drawn[frame]) / place % 256 - Int(played[frame]) / place % 256).pow(2)
+    }
+  }
+
+  F64(total) / F64(9 * (drawn.size - 1))
+}
+
 pub fn scene_of(sketches: [Sketch]) -> Scene {
   loops = sketches.map(each => Placed {
     layer: Layer.from_gif(each.gif()),

@@ -26,6 +26,13 @@ mkfifo slow.gif
 wait
 test "$(cat late.txt)" = ideas
 
+# The map can't take the cartridge's file, even through a link that leads nowhere yet.
+"$PROGRAM" compile blink.gif -o one --map ./one 2>&1 | grep -q "both name"
+test ! -e one
+ln -s one link
+"$PROGRAM" compile blink.gif -o one --map link 2>&1 | grep -q "both name"
+cmp one blink.cart
+
 # The demo fits the console as it comes.
 "$PROGRAM" demo -o demo
 "$PROGRAM" compile demo/sunset.gif demo/waterfall.gif demo/windows.gif -o demo.cart
