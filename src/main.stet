@@ -9,6 +9,7 @@ import ./compiler { Limits, PaletteSize }
 import ./console { Machine }
 import ./demo
 import ./error_map
+import ./gif_writer
 import ./layer { Layer }
 import ./load
 import ./program { repeats_every }
@@ -253,6 +254,10 @@ fn refuse_to_share(cartridge: cli.File, map: Path) {
 }
 
 fn holds(path: Path, contents: [u8]) -> Bool {
+  claim if succeeds and result {
+    any io.read(looked_at, _) returned found { looked_at == path and found == contents }
+  }
+
   io.stat(path) is some(found)
     and found.kind == :file
     and found.size == contents.size
@@ -274,6 +279,7 @@ fn save_map(path: Path, gif: [u8], cartridge: cli.File) {
     replaced == path and was_found_apart(cartridge, replaced) and was_found_replaceable(replaced)
   }
 
+  claim if succeeds { io.save(path, gif, _) returned _ }
   claim never uses files except [files.read, io.save]
 
   // A link that led nowhere may now lead to the cartridge, but it's too late for a refusal.
@@ -486,6 +492,23 @@ fn run_compile(loops: Loops, options: Compile) {
     }
   }
 
+  // A map that's asked for is there at the end, and its black pixels are just those that the saved
+  // cartridge plays as they were drawn.
+  claim if succeeds and options.map is some(map) {
+    any retime(_, _, _, _) returned (placed, _) {
+      any save(_, file) returned _ {
+        any gif_writer.encode(width, height, frames, _) returned gif {
+          rom.decode(file) returns loaded
+            and width == loaded.width
+            and height == loaded.height
+            and frames.size == 1
+            and promises.is_mapped(loaded, placed, frames[0])
+            and (save_map(map.path(), gif, _) returned _ or holds(map.path(), gif) returned true)
+        }
+      }
+    }
+  }
+
   refuse_to_replace(loops, options.out)
   refuse_to_replace(options.mask, options.out)
   refuse_to_destroy(options.out.path())
@@ -523,6 +546,7 @@ fn run_compile(loops: Loops, options: Compile) {
     protection.pixels,
     limits,
   )
+  proof promises.saving_hides_no_difference(rom.decode(file), compiled.cartridge, played, scene)
 
   // The map's file is looked at before anything is saved, so that a refusal writes nothing.
   new_map = if options.map is some(map) {

@@ -1,4 +1,5 @@
 // What the artist is promised of a saved cartridge, in terms of the loops that they drew.
+import ./canvas { Ink }
 import ./cartridge { Cartridge }
 import ./compiler { Limits, have_room, is_faithful }
 import ./history { Frame }
@@ -60,5 +61,47 @@ pub proof fn survive_saving(
 
   prove every pixel in 0..is_protected.size {
     if is_faithful(compiled, scene, pixel) { plays_as_drawn(loaded, loops, pixel) }
+  }
+}
+
+// A pixel of the map is black exactly when it plays as it was drawn.
+pub spec fn is_mapped(cartridge: Cartridge, loops: [Placed], map: [Ink]) -> Bool {
+  map.size == cartridge.picture.size
+    and every pixel, ink in map { (ink == 0x000000) == plays_as_drawn(cartridge, loops, pixel) }
+}
+
+// What's saved plays a pixel as it was drawn just if it's faithful to the scene.
+pub proof fn saving_hides_no_difference(
+  loaded: Cartridge,
+  compiled: Cartridge,
+  loops: [Placed],
+  scene: Scene,
+) {
+  require scene.is_drawn_by(loops), loaded.plays_like(compiled)
+  require compiled.width == scene.width,
+    compiled.height == scene.height,
+    compiled.frame_time == scene.frame_time
+  claim every pixel in 0..scene.history_of.size {
+    plays_as_drawn(loaded, loops, pixel) == is_faithful(compiled, scene, pixel)
+  }
+
+  prove every pixel in 0..scene.history_of.size {
+    if is_faithful(compiled, scene, pixel) { plays_as_drawn(loaded, loops, pixel) }
+  }
+
+  prove every pixel in 0..scene.history_of.size {
+    if plays_as_drawn(loaded, loops, pixel) { is_faithful(compiled, scene, pixel) }
+  } by {
+    history = scene.histories[scene.history_of[pixel]]
+    prove every frame: Frame {
+      if plays_as_drawn(loaded, loops, pixel) {
+        scheduled(compiled.program, frame.number)[compiled.picture[pixel]]
+          == history[frame.number % history.size]
+      }
+    } by {
+      // Each of the console's frames is seen at the moment when it starts.
+      start = Frame { number: frame.number * scene.frame_time }
+      prove start.number / scene.frame_time == frame.number
+    }
   }
 }
