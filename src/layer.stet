@@ -133,7 +133,10 @@ fn Grouping.split(edit self, frame: u32, canvas: [Ink], changed: Area) {
 
   var new_groups = Map<(u32, Ink), u32>()
   for y in changed.top..changed.bottom {
+    // The groups that this frame has made are on record.
     invariant are_children(new_groups, @groups, frame)
+
+    // The rows that are still to come haven't been touched.
     invariant every later in y * @width..@group_of.size {
       @group_of[later] == (old @group_of)[later]
     }

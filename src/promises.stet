@@ -59,6 +59,7 @@ pub proof fn survive_saving(
 
   claim are_kept(loaded, loops, scene, is_protected, limits)
 
+  // The scene has the drawn colors, and saving changes none.
   prove every pixel in 0..is_protected.size {
     if is_faithful(compiled, scene, pixel) { plays_as_drawn(loaded, loops, pixel) }
   }

@@ -70,6 +70,8 @@ proof fn held_longer(before: [Hold], after: [Hold], frames: Size) {
   claim expanded(after) == expanded(before) + run_of(after[after.size - 1].ink, frames)
 
   last = before[before.size - 1]
+
+  // Only the last hold differs.
   prove expanded(after)
     == expanded(before[..before.size - 1]) + run_of(last.ink, last.frames + frames)
 }
