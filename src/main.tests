@@ -1151,3 +1151,18 @@ test "a random scene's map says how it plays, and changes nothing else" (seed: u
     }
   })
 }
+
+// ## Replacing a file with `play`
+
+fn needs_replace(name: Str) -> CommandResult {
+  message(2, "writing {name} would replace a file that isn't empty. Give a new name, or --replace")
+}
+
+test "play doesn't destroy a drawing" with scenarios {
+  with_tool(() => {
+    lamp = read_file_bytes("lamp.gif")
+    expect run_command("compile wave.gif -o c").exit_code == 0
+    expect run_command("play c -o lamp.gif") == needs_replace("lamp.gif")
+    expect read_file_bytes("lamp.gif") == lamp
+  })
+}
