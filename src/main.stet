@@ -66,6 +66,7 @@ data Play {
   out: cli.FileOrDash,  // the GIF to write, or - for standard output
   frames: FrameCount?,  // how many frames to play (default: until it repeats)
   ppm: Bool,            // write a stream of PPM pictures, and not a GIF
+  replace: Bool,        // replace the output even if it isn't empty
 }
 
 type FrameCount = Int where it >= 1
@@ -564,6 +565,13 @@ fn run_compile(loops: Loops, options: Compile) {
 // Loops of unrelated lengths may take days to line up, and nobody wants that GIF by accident.
 const max_default_frames = 10_000
 
+// There was no ordinary file there, or else it was empty.
+spec fn was_found_vacant(path: Path) -> Bool {
+  any io.stat(looked_at) returned found {
+    looked_at == path and (found?.kind != :file or found?.size == 0)
+  }
+}
+
 fn run_play(file: cli.File, options: Play) {
   // The only file that may be replaced is the one that was named as the output.
   claim before io.save_or_print(out, _) { out == options.out.path() }
@@ -571,6 +579,11 @@ fn run_play(file: cli.File, options: Play) {
   // The frames never replace the cartridge.
   claim before io.save_or_print(out, _) {
     if out is some(path) { was_found_apart(file, path) }
+  }
+
+  // Without --replace, none of the artist's files is ever lost.
+  claim before io.save_or_print(out, _) {
+    if out is some(path) { options.replace or was_found_vacant(path) }
   }
 
   claim never uses files except [files.read, io.save_or_print]

@@ -1166,3 +1166,25 @@ test "play doesn't destroy a drawing" with scenarios {
     expect read_file_bytes("lamp.gif") == lamp
   })
 }
+
+test "play replaces just a file that's empty, or that it's told to" (rest: List<u8>)
+    with scenarios {
+  had = concat([each("", "ideas", "GIF89a", "P6\n", "STIL\x01"), rest])
+  out = each("old", "link")
+  format = each("", " --ppm")
+  with_tool(() => {
+    expect run_command("compile wave.gif -o c").exit_code == 0
+    expect run_command("play c{format} -o new") == CommandResult {}
+    write_file("old", had)
+    file_details.make_symlink("old", "link")
+    result = run_command("play c{format} -o {out}")
+    if had.is_empty() {
+      expect result == CommandResult {} and read_file_bytes("old") == read_file_bytes("new")
+    } else {
+      expect result == needs_replace(out) and read_file_bytes("old") == had
+    }
+
+    expect run_command("play c{format} -o {out} --replace") == CommandResult {}
+    expect read_file_bytes("old") == read_file_bytes("new")
+  })
+}
