@@ -1,9 +1,7 @@
 # Notes
 
 ## Open questions
-These were decided here. The owner may want other answers.
-
-- **May `--map` replace the map of an earlier compile?** It may not, unless the new map is the same, byte for byte. Rule 7 lets `compile` destroy only cartridges, the ticket doesn't lift it, and a map may since have been trimmed or kept as a mask. So remove the old map, or give a new name. The alternative is to stamp each map with a checksum, and replace those that are untouched, which needs an exception to rule 7.
+None.
 
 ## Rules that must always hold
 1. The picture never changes while it plays. Only the palette does.
@@ -19,6 +17,8 @@ These were decided here. The owner may want other answers.
 11. With `--repeat`, the cartridge is back at its start after that time, even if it's approximated. The scene is never refused for the counter's limit, or because its busiest frame is too hard to find.
 12. A pixel of the map is black exactly when it plays as I drew it, in every frame.
 13. The cartridge and the report that I get with `--map` are the same as without it.
+14. An earlier map that differs is never replaced. `--replace` belongs to `play` alone.
+15. Unless I give `--replace`, `play` never destroys a file of mine.
 
 In all the other rules, here and below, the retimed loops count as what I drew.
 
@@ -53,5 +53,6 @@ In all the other rules, here and below, the retimed loops count as what I drew.
 - A protected area that's empty or reaches outside the picture is refused, and not clipped.
 - A mask that marks no pixel gives exit 2, whatever else is protected. If it's also the wrong size, the message is about its size.
 - Approximations use only colors that the artist drew, and the same input always gives the same cartridge. They aren't the best possible, so a lower `--colors` or `--writes` sometimes looks better.
+- Without `--replace`, `play` looks at its output once it has read the cartridge, and again when it has played the last frame. A name for a stream that's already open, such as `/dev/stdout`, needs no `--replace`, even if the shell has sent that to a file.
 - `play` needs `--frames` if the scene takes over 10,000 frames to repeat.
 - `demo` never replaces a file. If one of its three names is taken by anything but its own drawing, it writes nothing.

@@ -1,7 +1,7 @@
 // The command line. This is the only module that touches files.
 import cli
 import io
-import system
+import system { Disk }
 import ./blame
 import ./canvas { Area }
 import ./cartridge { Cartridge, FrameTime, WriteBudget }
@@ -565,10 +565,37 @@ fn run_compile(loops: Loops, options: Compile) {
 // Loops of unrelated lengths may take days to line up, and nobody wants that GIF by accident.
 const max_default_frames = 10_000
 
-// There was no ordinary file there, or else it was empty.
+// Whether it's a name, such as /dev/stdout, for a stream that's already open. Those are the links
+// that a save doesn't follow, so it never replaces the file that the shell may have put behind one.
+fn is_open_stream(path: Path) -> Bool {
+  claim if succeeds and result { Disk.save_target(path) returned :same }
+
+  io.stat_no_follow(path)?.kind == :link and Disk.save_target(path) is :same
+}
+
+// There was no ordinary file there to replace, or else it was empty.
 spec fn was_found_vacant(path: Path) -> Bool {
-  any io.stat(looked_at) returned found {
+  is_open_stream(path) returned true or any io.stat(looked_at) returned found {
     looked_at == path and (found?.kind != :file or found?.size == 0)
+  }
+}
+
+// An earlier playback can't be told from a drawing, so what the file holds makes no difference.
+fn refuse_unless_vacant(path: Path) {
+  claim if succeeds { was_found_vacant(path) }
+
+  is_taken = (not is_open_stream(path)
+      and io.stat(path) is some(found)
+      and found.kind == :file
+      and found.size != 0) catch e {
+    stop(:bad_input, e.unquoted())
+  }
+
+  if is_taken {
+    stop(
+      :bad_input,
+      "writing {path} would replace a file that isn't empty. Give a new name, or --replace",
+    )
   }
 }
 
@@ -591,6 +618,9 @@ fn run_play(file: cli.File, options: Play) {
   if options.out.file() is some(out) { refuse_to_replace([file], out) }
   cartridge = read_cartridge(file)
   frames = options.frames else default_frames(cartridge)
+  spared = if options.replace { none } else { options.out.path() }
+  if spared is some(path) { refuse_unless_vacant(path) }
+
   var machine = Machine(cartridge), has_waited = false
   io.save_or_print(options.out.path(), add => {
     if options.ppm {
@@ -598,7 +628,10 @@ fn run_play(file: cli.File, options: Play) {
     } else {
       has_waited = recorder.record_gif(edit machine, frames, add)
     }
-  }) catch e {
+
+    // Playing takes a while, so a file may have turned up since the name was first looked at.
+    if spared is some(path) { refuse_unless_vacant(path) }
+  }) catch io.Error(e) {
     stop(:lost_output, e.unquoted())
   }
 

@@ -27,7 +27,8 @@ fn message(exit_code: u8, text: Str) -> CommandResult {
 
 // Each pixel's colors, from the PPM pictures that `play` writes.
 fn played_histories(cartridge: Str, width: Int, height: Int, frames: Int) -> List<List<u32>> {
-  expect run_command("play {cartridge} --ppm --frames {frames} -o played") == CommandResult {}
+  expect run_command("play {cartridge} --ppm --frames {frames} -o played --replace")
+    == CommandResult {}
   stream = read_file_bytes("played") else panic("it was written")
   header = "P6\n{width} {height}\n255\n"
   pictures = stream.chunks(header.size + 3 * width * height).list()
@@ -311,7 +312,7 @@ test "play warns when it can't show what the cartridge asks for" with scenarios 
       == message(0, "the program overran its budget, and 2 writes came late")
 
     write_file("c", rom.encode(Cartridge { ..wave, frame_time: 1 }))
-    expect run_command("play c -o out.gif") == message(0, late_warning)
+    expect run_command("play c -o fast.gif") == message(0, late_warning)
   })
 }
 
@@ -481,7 +482,7 @@ test "a forged cartridge is refused, or else it lists and plays" (at: u8, byte: 
       "c: {e.message}"
     }
 
-    for command in ["list c", "play c --frames 7 -o out", "play c --frames 7 --ppm -o out"] {
+    for command in ["list c", "play c --frames 7 -o gif", "play c --frames 7 --ppm -o ppm"] {
       result = run_command(command)
       expect if refusal is some(text) { result == message(2, text) } else { result.exit_code == 0 }
     }
@@ -1186,5 +1187,33 @@ test "play replaces just a file that's empty, or that it's told to" (rest: List<
 
     expect run_command("play c{format} -o {out} --replace") == CommandResult {}
     expect read_file_bytes("old") == read_file_bytes("new")
+  })
+}
+
+test "an earlier playback is kept too, and the cartridge is kept even with --replace"
+    with scenarios {
+  with_tool(() => {
+    expect run_command("compile wave.gif -o c").exit_code == 0
+    cartridge = read_file_bytes("c")
+    expect run_command("play c -o out.gif") == CommandResult {}
+    expect run_command("play c -o out.gif") == needs_replace("out.gif")
+
+    file_details.make_symlink("c", "link")
+    file_details.make_hard_link("c", "twin")
+    for out in ["c", "link", "twin"] {
+      expect run_command("play c --ppm -o {out} --replace")
+        == message(2, "writing {out} would replace c")
+    }
+
+    expect read_file_bytes("c") == cartridge
+  })
+}
+
+test "--replace belongs to play alone" with scenarios {
+  command =
+    each("compile wave.gif -o lamp.gif", "compile wave.gif -o c --map lamp.gif", "demo -o .")
+  with_tool(() => {
+    result = run_command("{command} --replace")
+    expect result.exit_code == 2 and result.stderr.contains("--replace")
   })
 }

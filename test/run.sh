@@ -37,3 +37,28 @@ cmp one blink.cart
 "$PROGRAM" demo -o demo
 "$PROGRAM" compile demo/sunset.gif demo/waterfall.gif demo/windows.gif -o demo.cart
 "$PROGRAM" play demo.cart -o demo.gif
+
+# Playing to a stream or a device replaces nothing, even if the shell has put a file behind it.
+"$PROGRAM" play blink.cart -o /dev/null
+"$PROGRAM" play blink.cart --ppm -o /dev/stdout | cmp - expected.ppm
+for out in - /dev/stdout /dev/stderr /dev/fd/3; do
+  "$PROGRAM" play blink.cart --ppm -o $out >> four.ppm 2>&1 3>&1
+done
+cat expected.ppm expected.ppm expected.ppm expected.ppm | cmp - four.ppm
+
+# But a file that's named is kept, even if it's also standard output.
+"$PROGRAM" play blink.cart -o late.txt 2>&1 >> late.txt | grep -q -e --replace
+test "$(cat late.txt)" = ideas
+
+# Of two plays to one name, the one that finishes later keeps the other's file.
+mkdir both
+"$PROGRAM" play demo.cart --frames 3000 -o both/out 2> slow.txt &
+slow=$!
+while test -z "$(ls -A both)"; do sleep 0.01; done
+kill -STOP $slow
+"$PROGRAM" play blink.cart --ppm -o both/out || true
+kill -CONT $slow
+wait $slow || test $? = 2
+grep -q -e --replace slow.txt
+cmp both/out expected.ppm
+test "$(ls -A both)" = out
