@@ -1,0 +1,71 @@
+#!/usr/bin/env python3
+# Times the built program on dithered scenes whose loops have different speeds.
+import math
+import os
+import random
+import struct
+import subprocess
+
+CLEAR = 127
+
+
+def save_gif(name, width, height, count, delay, frame_at):
+    """There are five levels of each channel. With a clear code every so often, each LZW code is a byte."""
+    with open(name, "wb") as out:
+        out.write(b"GIF89a" + struct.pack("<HH3B", width, height, 0xF6, 0, 0))
+        out.write(bytes(n // step % 5 * 63 for n in range(128) for step in (25, 5, 1)))
+        for n in range(count):
+            frame = frame_at(2 * math.pi * n / count)
+            out.write(b"!\xf9\4\x09" + struct.pack("<H2Bc4H2B", delay, CLEAR, 0, b",", 0, 0, width, height, 0, 7))
+            for at in range(0, len(frame), 64):
+                piece = frame[at : at + 64]
+                out.write(bytes([len(piece) + 1, 128] + piece))
+            out.write(b"\1\x81\0")
+        out.write(b";")
+
+
+def save_sky(name, width, height, count, delay):
+    def frame_at(turn, noise=random.random, sin=math.sin):
+        reds = [2 + 1.6 * sin(x / 35 + turn) for x in range(width)]
+        greens = [2 + 1.6 * sin(y / 28 - turn) for y in range(height)]
+        return [
+            25 * int(red + noise()) + 5 * int(green + noise()) + int(2 + 1.6 * sin(x * y / 1e4 + 2 * turn) + noise())
+            for y, green in enumerate(greens)
+            for x, red in enumerate(reds)
+        ]
+
+    save_gif(name, width, height, count, delay, frame_at)
+
+
+def save_ball(name, count, delay):
+    def frame_at(turn):
+        right, down = 4 * math.cos(turn), 4 * math.sin(turn)
+        return [110 if math.hypot(x - 8 - right, y - 8 - down) < 4 else CLEAR for y in range(16) for x in range(16)]
+
+    save_gif(name, 16, 16, count, delay, frame_at)
+
+
+def compile_scene(arguments, seconds):
+    command = [os.environ["PROGRAM"], "compile", "-o", "a.cart", *arguments.split()]
+    return subprocess.run(command, stdout=subprocess.PIPE, text=True, check=True, timeout=seconds).stdout
+
+
+def check_scene(arguments, seconds, period, most_error):
+    """It's in time, no loop is retimed, and the whole picture's error is no more than this."""
+    lines = compile_scene(f"{arguments} --all", seconds).splitlines()
+    assert lines[0].endswith(f"10 ms a frame, repeating after {period:,} frames") and lines[4] == "", lines[:5]
+    rows = [line.split() for line in lines if " entry " in line]
+    width, height = map(int, lines[0].split()[1].rstrip(",").split("x"))
+    error = math.sqrt(sum(int(row[1]) * float(row[2]) ** 2 for row in rows) / (width * height))
+    assert error <= most_error, error
+
+
+random.seed(1)
+
+save_sky("sky.gif", 320, 200, 64, 4)
+save_ball("ball.gif", 13, 7)
+check_scene("sky.gif ball.gif --at 0,0 --at 100,100", 10, 23_296, 38.593)
+
+save_sky("slow.gif", 320, 480, 60, 7)
+save_sky("fast.gif", 320, 480, 64, 4)
+check_scene("slow.gif fast.gif --at 0,0 --at 320,0", 15, 26_880, 42.645)
