@@ -69,3 +69,29 @@ check_scene("sky.gif ball.gif --at 0,0 --at 100,100", 10, 23_296, 38.593)
 save_sky("slow.gif", 320, 480, 60, 7)
 save_sky("fast.gif", 320, 480, 64, 4)
 check_scene("slow.gif fast.gif --at 0,0 --at 320,0", 15, 26_880, 42.645)
+
+
+def work_on(arguments):
+    """The processor's time, which other tests don't add to."""
+    before = os.times().children_user
+    compile_scene(arguments, 120)
+    return os.times().children_user - before
+
+
+# However the speeds are mixed, the time goes by the size of the histories, as it does for one loop.
+rate = work_on("sky.gif") / (320 * 200 * 64)
+for _ in range(6):
+    delay, other_delay = random.sample([2, 3, 5, 7], 2)
+    count, other_count = random.randint(24, 40), random.randint(11, 23)
+    length, other_length = count * delay, other_count * other_delay
+    save_sky("back.gif", 256, 128, count, delay)
+    save_sky("patch.gif", 64, 64, other_count, other_delay)
+    save_ball("ball.gif", other_count, other_delay)
+    x, y = random.randrange(192), random.randrange(64)
+    for front, frames in [
+        (f"ball.gif --at {x},{y}", 16 * 16 * math.lcm(length, other_length)),
+        (f"patch.gif --at {x},{y}", 64 * 64 * other_length),
+    ]:
+        ratio = work_on(f"back.gif --at 0,0 {front}") / (rate * (256 * 128 * length + frames))
+        print(f"{ratio:5.2f}  {count} frames of {10 * delay} ms, under {other_count} of {10 * other_delay} ms in {front}")
+        assert ratio < 3
