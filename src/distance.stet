@@ -1,4 +1,5 @@
 // How different two colors or two histories look, as a mean squared error in levels of 0 to 255.
+import parallel
 import ./program { Color, Schedule }
 
 // The eye minds green most and blue least.
@@ -22,27 +23,121 @@ pub inline fn weighted(a: Color, b: Color) -> Int {
   Int(3 * red * red + 4 * green * green + 2 * blue * blue)
 }
 
-// The mean over all frames. It's 0 only if the two always have the same color.
-pub fn between(a: Schedule, b: Schedule) -> F64 {
-  if a.size == b.size { return F64(total_in_step(a, b)) / F64(a.size) / total_weight }
+// The mean over all frames. It's 0 only if the two always have the same color. This reads all of
+// both, so to compare many histories with one, make a Yardstick of that.
+pub fn between(a: Schedule, b: Schedule) -> F64 { Yardstick.of(b, Set.of([a.size])).distance(a) }
 
-  // Before they line up again, each frame of one meets each frame of the other that has the same
-  // remainder by `stride`, just once. Multiplying the squares out lets each be summed by itself.
-  stride = a.size.gcd(b.size)
-  (a_count, b_count) = (a.size / stride, b.size / stride)
-  var total = 0
-  for channel in channels {
-    for first in 0..stride {
-      (a_sum, a_squares) = sums(a, channel, first, stride)
-      (b_sum, b_squares) = sums(b, channel, first, stride)
-      total += channel.weight * (a_squares * b_count + b_squares * a_count - 2 * a_sum * b_sum)
+// How far each history is from the track that's shown in its place.
+pub fn from_shown(histories: [Schedule], tracks: [Schedule], track_of: [Size]) -> List<F64> {
+  require track_of.size == histories.size
+
+  var sizes = List.filled(tracks.size, Set<Int>())
+  for id, track in track_of { sizes[track].add(histories[id].size) }
+  yardsticks = parallel.filled_by(tracks.size, track => Yardstick.of(tracks[track], sizes[track]))
+  parallel.filled_by(histories.size, id => yardsticks[track_of[id]].distance(histories[id]))
+}
+
+// One history, made ready to be compared with many. Each comparison then takes only as long as
+// reading the other history, however long this one is.
+pub type Yardstick { colors: [Color], folds: List<Fold>, fold_by_size: Map<Int, Size> }
+
+// It can measure histories of these sizes, and of its own. Each size may take a pass over it.
+pub fn Yardstick.of(colors: Schedule, sizes: Set<Int>) -> Yardstick {
+  from colors
+
+  var strides = Map<Int, Bool>(), fold_by_size = Map<Int, Size>()
+  for size in sizes {
+    if size != colors.size {
+      fold_by_size[size] = strides.position_or_insert(size.gcd(colors.size), true)
     }
   }
 
-  F64(total) / F64(a_count * b.size) / total_weight
+  Yardstick { colors, folds: strides.keys().map(stride => Fold.of(colors, stride)), fold_by_size }
 }
 
-simd fn total_in_step(a: Schedule, b: Schedule) -> Int {
+pub fn Yardstick.distance(self, other: Schedule) -> F64 {
+  if other.size == @colors.size {
+    return F64(total_in_step(other, @colors)) / F64(other.size) / total_weight
+  }
+
+  // Before they line up again, each frame of one meets each frame of the other that has the same
+  // remainder by the stride, just once. Multiplying the squares out lets each be summed by itself.
+  fold = @fold_for(other.size)
+  (own_count, other_count) = (@colors.size / fold.stride, other.size / fold.stride)
+  (squares, products) = fold.totals_with(other)
+  total = squares * own_count + fold.squares * other_count - 2 * products
+  F64(total) / F64(other_count * @colors.size) / total_weight
+}
+
+// Apart from rounding, a history of this size and outline is at least this far away. It can follow
+// only the motion that's left after folding, so this rules out pairs that two outlines can't.
+pub fn Yardstick.least_distance(self, size: Int, outline: Outline) -> F64 {
+  if size == @colors.size { return 0.0 }
+  fold = @fold_for(size)
+  outline.least_distance(fold.outline) + fold.lost_motion
+}
+
+fn Yardstick.fold_for(self, size: Int) -> read Fold {
+  @folds[@fold_by_size.get(size) else panic("it was made for this size")]
+}
+
+// A history as those of another size meet it. The stride is the greatest divisor of both sizes.
+data Fold {
+  stride: Int,
+  levels: [List<u32>; 3],  // for each channel and remainder, the weighted sum over those frames
+  squares: Int,            // the weighted sum of all the squares
+  outline: Outline,        // of each remainder's mean color
+  lost_motion: F64,        // how far the history is from those means
+}
+
+// A short stride is repeated up to this many frames, to fill the vectors.
+const min_fold_size = 64
+
+fn Fold.of(colors: Schedule, stride: Int) -> Fold {
+  var levels = [List<u32>(), List<u32>(), List<u32>()], measures = [0.0; 6]
+  var squares = 0, kept_squares = 0
+  for n, channel in channels {
+    var total = 0, squared_sums = 0
+    for first in 0..stride {
+      (sum, sum_of_squares) = sums(colors, channel, first, stride)
+      levels[n].push(u32(channel.weight * sum))
+      squares += channel.weight * sum_of_squares
+      total += sum
+      squared_sums += sum * sum
+    }
+
+    for frame in stride..min_fold_size.round_up(stride) {
+      levels[n].push(levels[n][frame - stride])
+    }
+
+    kept_squares += channel.weight * squared_sums * stride
+    (measures[2 * n], measures[2 * n + 1]) =
+      channel.measures(total, squared_sums * stride, colors.size)
+  }
+
+  lost_motion =
+    F64(squares * colors.size - kept_squares) / F64(colors.size * colors.size) / total_weight
+  Fold { stride, levels, squares, outline: Outline { measures }, lost_motion }
+}
+
+// The weighted sums of a history's squares, and of its products with the fold.
+simd fn Fold.totals_with(self, colors: Schedule) -> (Int, Int) {
+  var squares = 0, products = 0  // They stay below 2^52.
+  for part in colors.chunks(@levels[0].size) {
+    (red, green, blue) = (@levels[0][..part.size], @levels[1][..part.size], @levels[2][..part.size])
+    for frame, color in part {
+      product = Int(color >> 16) * red[frame]
+        + Int((color >> 8) & 255) * green[frame]
+        + Int(color & 255) * blue[frame]
+      squares = squares +% weighted(color, 0)
+      products = products +% product
+    }
+  }
+
+  (squares, products)
+}
+
+simd fn total_in_step(a: [Color], b: [Color]) -> Int {
   require a.size == b.size
 
   var total = 0
@@ -70,12 +165,18 @@ pub fn Outline.of(colors: Schedule) -> Outline {
   var measures = [0.0; 6]
   for n, channel in channels {
     (sum, squares) = sums(colors, channel, 0, 1)
-    scale = (F64(channel.weight) / total_weight).sqrt() / F64(colors.size)
-    measures[2 * n] = scale * F64(sum)
-    measures[2 * n + 1] = scale * F64(squares * colors.size - sum * sum).sqrt()
+    (measures[2 * n], measures[2 * n + 1]) =
+      channel.measures(sum, squares * colors.size, colors.size)
   }
 
   Outline { measures }
+}
+
+// The mean and the standard deviation. To keep them whole, `sum` is the mean times `frames`, and
+// `squares` is the mean square times `frames` squared.
+fn Channel.measures(self, sum: Int, squares: Int, frames: Int) -> (F64, F64) {
+  scale = (F64(@weight) / total_weight).sqrt() / F64(frames)
+  (scale * F64(sum), scale * F64(squares - sum * sum).sqrt())
 }
 
 // Apart from rounding, the two histories are at least this far apart.
@@ -90,15 +191,21 @@ pub fn blend(histories: [Schedule], shares: [(Size, Int)], period: Size) -> Sche
   var colors = List.filled(period, u32(0))
   pixels = shares.sum(((_, count)) => count)
   for channel in channels {
-    var levels = List.filled(period, 0.0)
+    // Histories are added up by their strides first, so that a short one costs only its own frames.
+    var levels_by_stride = Map<Int, List<F64>>()
     for (id, count) in shares {
       history = histories[id]
       stride = history.size.gcd(period)
       share = F64(count) / F64(pixels) * F64(stride) / F64(history.size)
+      edit folded = levels_by_stride.get_or_insert_by(stride, () => List.filled(stride, 0.0))
       for first in 0..stride {
-        level = share * F64(sums(history, channel, first, stride).0)
-        for turn in 0..period / stride { levels[first + turn * stride] += level }
+        folded[first] += share * F64(sums(history, channel, first, stride).0)
       }
+    }
+
+    var levels = List.filled(period, 0.0)
+    for stride, folded in levels_by_stride {
+      for frame in 0..period { levels[frame] += folded[frame % stride] }
     }
 
     for frame, level in levels {

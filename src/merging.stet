@@ -2,7 +2,7 @@
 // them. An entry always shows a history that the artist drew, since an average would blur motion.
 import parallel
 import random
-import ./distance { Outline }
+import ./distance { Outline, Yardstick }
 import ./program { Schedule }
 
 // How a history is used in the picture.
@@ -24,21 +24,15 @@ pub fn merge(histories: [Schedule], uses: [Use], room: Size) -> Merged {
     return Merged { tracks, track_of: List.filled_by(histories.size, id => id) }
   }
 
-  outlines = parallel.map(histories, colors => Outline.of(colors))
+  crowd = Crowd.of(histories)
   var kept = List<Size>(), rng = random.new(0)  // The same loops always give the same cartridge.
   var nearest = List.filled(histories.size, Nearest { track: 0, distance: F64.infinity() })
   protected = List.filled_by(uses.size, id => id).filter(id => uses[id].is_protected)
   while kept.size < room {
     next = protected.get(kept.size) else next_to_keep(nearest, uses, room, edit rng)
+    offer = crowd.offer(kept.size, histories[next], nearest)
     nearest.parallel_chunks(1024, (first, edit part) => {
-      for n in 0..part.size {
-        id = first + n
-        if id != next and outlines[id].least_distance(outlines[next]) >= part[n].distance {
-          continue
-        }
-
-        part[n].consider(kept.size, distance.between(histories[id], histories[next]))
-      }
+      for n in 0..part.size { part[n].consider(offer, crowd, first + n) }
     })
 
     kept.push(next)
@@ -61,8 +55,45 @@ pub fn merge(histories: [Schedule], uses: [Use], room: Size) -> Merged {
   Merged { tracks, track_of: nearest.map(found => found.track) }
 }
 
-fn Nearest.consider(edit self, track: Size, distance: F64) {
-  if distance < @distance { self = Nearest { track, distance } }
+// All the histories, ready to be offered one track after another.
+data Crowd { histories: [Schedule], outlines: List<Outline>, ids_by_size: Map<Int, List<Int>> }
+
+fn Crowd.of(histories: [Schedule]) -> Crowd {
+  Crowd {
+    histories,
+    outlines: parallel.map(histories, colors => Outline.of(colors)),
+    ids_by_size: List.filled_by(histories.size, id => id).group_by(id => histories[id].size),
+  }
+}
+
+data Offer { track: Size, outline: Outline, yardstick: Yardstick }
+
+// The yardstick is made just for the sizes of the histories that the outlines don't rule out.
+fn Crowd.offer(self, track: Size, colors: Schedule, nearest: [Nearest]) -> Offer {
+  from colors
+
+  outline = Outline.of(colors)
+  var sizes = Set<Int>()
+  for size, ids in @ids_by_size {
+    if size != colors.size
+        and ids.any(id => @outlines[id].least_distance(outline) < nearest[id].distance) {
+      sizes.add(size)
+    }
+  }
+
+  Offer { track, outline, yardstick: Yardstick.of(colors, sizes) }
+}
+
+// Moves a history to the offered track, if that's nearer.
+inline fn Nearest.consider(edit self, offer: Offer, crowd: Crowd, id: Size) {
+  outline = crowd.outlines[id]
+  if outline.least_distance(offer.outline) >= @distance { return }
+
+  colors = crowd.histories[id]
+  if offer.yardstick.least_distance(colors.size, outline) >= @distance { return }
+
+  distance = offer.yardstick.distance(colors)
+  if distance < @distance { self = Nearest { track: offer.track, distance } }
 }
 
 // A history's harm is how far its pixels, between them, are from their colors. If one has more than
@@ -78,34 +109,34 @@ fn next_to_keep(nearest: [Nearest], uses: [Use], room: Size, edit rng: random.Rn
 // The first choice may be an outlier, so look for a member that's closer to the middle of the
 // group.
 fn most_typical(histories: [Schedule], members: [(Size, Int)], first_choice: Size) -> Size {
-  middle = distance.blend(histories, members, histories[first_choice].size)
-  (rival, _) = members.min_by(((id, _)) => distance.between(histories[id], middle))
+  sizes = Set.of(members.map(((id, _)) => histories[id].size))
+  mean = distance.blend(histories, members, histories[first_choice].size)
+  middle = Yardstick.of(mean, sizes)
+  (rival, _) = members.min_by(((id, _)) => middle.distance(histories[id]))
     else panic("a track has at least its own history")
 
-  if harm_of(rival, histories, members) < harm_of(first_choice, histories, members) {
-    rival
-  } else {
-    first_choice
-  }
+  rival_harm = harm_of(Yardstick.of(histories[rival], sizes), histories, members)
+  first_harm = harm_of(Yardstick.of(histories[first_choice], sizes), histories, members)
+  if rival_harm < first_harm { rival } else { first_choice }
 }
 
-fn harm_of(shown: Size, histories: [Schedule], members: [(Size, Int)]) -> F64 {
-  members.sum(((id, pixels)) => distance.between(histories[id], histories[shown]) * F64(pixels))
+fn harm_of(shown: Yardstick, histories: [Schedule], members: [(Size, Int)]) -> F64 {
+  members.sum(((id, pixels)) => shown.distance(histories[id]) * F64(pixels))
 }
 
 // Moves each history to the nearest track, once the tracks are final. One that's shown exactly
 // stays where it is.
 pub fn Merged.reassign(edit self, histories: [Schedule]) {
-  tracks = @tracks
-  outlines = tracks.map(track => Outline.of(track.colors))
-  @track_of.parallel_each((id, edit track) => {
-    outline = Outline.of(histories[id])
-    var best = Nearest { track, distance: distance.between(histories[id], tracks[track].colors) }
-    for rival in 0..tracks.size {
-      if outline.least_distance(outlines[rival]) >= best.distance { continue }
-      best.consider(rival, distance.between(histories[id], tracks[rival].colors))
-    }
+  tracks = @tracks.map(track => track.colors)
+  distances = distance.from_shown(histories, tracks, @track_of)
+  var nearest =
+    List.filled_by(histories.size, id => Nearest { track: @track_of[id], distance: distances[id] })
 
-    track = best.track
+  crowd = Crowd.of(histories)
+  offers = parallel.filled_by(tracks.size, track => crowd.offer(track, tracks[track], nearest))
+  nearest.parallel_each((id, edit best) => {
+    for offer in offers { best.consider(offer, crowd, id) }
   })
+
+  @track_of = nearest.map(found => found.track)
 }

@@ -1,3 +1,4 @@
+import ./history { shortest_loop }
 import ./program { Color }
 
 fn shown(histories: [Schedule], uses: [Use], room: Size) -> List<Schedule> {
@@ -37,4 +38,18 @@ test "a wide gradient gets more entries than a few bright strays" {
   histories = gradient + strays
   merged = merge(histories, histories.map(_ => rare), 8)
   expect merged.tracks.count(track => track.colors.size == 1) >= 6
+}
+
+test "each history ends up with the nearest track, whatever their lengths" (seed: u32) {
+  var rng = random.new(seed)
+  drawn: List<Schedule> = List.filled_by(30, _ => {
+    List.filled_by(1 + rng.below(12), _ => Color(0x402010 * rng.below(4)))
+  })
+
+  histories = Set.of(drawn.map(colors => Schedule(copy shortest_loop(colors)))).keys()
+  chosen = shown(histories, histories.map(_ => rare), 1 + rng.below(8))
+  for id, colors in histories {
+    least = distance.between(colors, chosen[id])
+    expect chosen.all(other => distance.between(colors, other) >= least - 1e-9)
+  }
 }

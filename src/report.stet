@@ -113,11 +113,12 @@ pub fn approximations(scene: Scene, compiled: Compiled) -> List<Approximation> {
   }
 
   entries = compiled.cartridge.program.tracks()
+  errors =
+    distance.from_shown(scene.histories, entries, compiled.entry_of.map(entry => Size(entry)))
   var found = List<Approximation>()
-  for id, colors in scene.histories {
+  for id in 0..scene.histories.size {
     if compiled.is_exact[id] { continue }
-    squared_error = distance.between(colors, entries[compiled.entry_of[id]])
-    found.push(Approximation { id, pixels: compiled.uses[id].pixels, squared_error })
+    found.push(Approximation { id, pixels: compiled.uses[id].pixels, squared_error: errors[id] })
   }
 
   found.sorted_by(each => -each.harm())
