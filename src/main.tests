@@ -1217,3 +1217,14 @@ test "--replace belongs to play alone" with scenarios {
     expect result.exit_code == 2 and result.stderr.contains("--replace")
   })
 }
+
+// ## Standard output
+
+test "neither the cartridge nor the map goes where the report does" with scenarios {
+  with_tool(() => {
+    refusal = message(2, "/dev/stdout leads to standard output, where the report goes")
+    expect run_command("compile wave.gif -o /dev/stdout") == refusal
+    expect run_command("compile wave.gif -o c --map /dev/stdout") == refusal
+    expect read_file_bytes("c") is none
+  })
+}
