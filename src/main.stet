@@ -200,6 +200,15 @@ fn refuse_to_replace(inputs: [cli.File], output: cli.File) {
   }
 }
 
+fn standard_output() -> Path { "/dev/stdout" }
+fn null_device() -> Path { "/dev/null" }
+
+// It wasn't standard output, or else it was /dev/null, which keeps nothing.
+spec fn was_found_apart_from_report(path: Path) -> Bool {
+  io.is_same_file(path, standard_output()) returned false
+    or io.is_same_file(path, null_device()) returned true
+}
+
 // There was no ordinary file there, or else what it held was nothing, or began as a cartridge does.
 spec fn was_found_replaceable(path: Path) -> Bool {
   (any io.stat(looked_at) returned found { looked_at == path and found?.kind != :file })
@@ -458,6 +467,10 @@ fn run_compile(loops: Loops, options: Compile) {
       and (every file in loops { was_found_apart(file, path) })
       and every file in options.mask { was_found_apart(file, path) }
   }
+
+  // Neither has any of the report in it.
+  claim before save(path, _) { was_found_apart_from_report(path) }
+  claim before save_map(path, _, _) { was_found_apart_from_report(path) }
 
   // What's saved loads again, and keeps the promises for these loops, times, marks and limits.
   claim before save(_, file) {
