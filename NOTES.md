@@ -19,6 +19,7 @@ None.
 13. The cartridge and the report that I get with `--map` are the same as without it.
 14. An earlier map that differs is never replaced. `--replace` belongs to `play` alone.
 15. Unless I give `--replace`, `play` never destroys a file of mine.
+16. If `compile` gives exit 0, the cartridge and the map have nothing of the report in them.
 
 In all the other rules, here and below, the retimed loops count as what I drew.
 
@@ -28,6 +29,7 @@ In all the other rules, here and below, the retimed loops count as what I drew.
 - If the protected areas alone don't fit, the compiler says how many entries and writes they need.
 - A refusal writes nothing, and leaves the files of `-o` and `--map` as they were.
 - `compile` replaces an ordinary file, directly or through a link, only if it's empty or begins with `STIL` and the version byte, 1. Any other, or one that can't be read, gives exit 2. It looks before it reads the loops, and again just before it writes.
+- `/dev/tty` counts as standard output whenever that's a terminal. `/dev/stdout` is refused even if it goes to `/dev/null`.
 - The map is a GIF of one frame, of the picture's size, with no transparency. An approximated pixel is blue if its history's error, as the report prints it, is below 4.00, even at 0.00. It's yellow from 4.00, and red from 16.00. Every history is mapped, with or without `--all`.
 - `--map` gives exit 2 if it's `-`, a loop, a mask or the file of `-o`, before the loops are read. It gives exit 2 for any other file that `-o` couldn't replace, once the scene has compiled and before anything is written. But a file that already holds this very map is accepted, and left as it is.
 - The cartridge is saved first, then the map, and then the report is printed. If the map can't be saved, that's exit 3, with its name and no report. So it is if its name turns out, only once the cartridge is saved, to lead to that or to a file that can't be replaced.

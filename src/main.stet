@@ -2,6 +2,7 @@
 import cli
 import io
 import system { Disk }
+import unix { Terminal }
 import ./blame
 import ./canvas { Area }
 import ./cartridge { Cartridge, FrameTime, WriteBudget }
@@ -200,6 +201,14 @@ fn refuse_to_replace(inputs: [cli.File], output: cli.File) {
   }
 }
 
+// Whether it's a name, such as /dev/stdout, for a stream that's already open. Those are the links
+// that a save doesn't follow, so it never replaces the file that the shell may have put behind one.
+fn is_open_stream(path: Path) -> Bool {
+  claim if succeeds and result { Disk.save_target(path) returned :same }
+
+  io.stat_no_follow(path)?.kind == :link and Disk.save_target(path) is :same
+}
+
 fn standard_output() -> Path { "/dev/stdout" }
 fn null_device() -> Path { "/dev/null" }
 
@@ -207,6 +216,25 @@ fn null_device() -> Path { "/dev/null" }
 spec fn was_found_apart_from_report(path: Path) -> Bool {
   io.is_same_file(path, standard_output()) returned false
     or io.is_same_file(path, null_device()) returned true
+}
+
+fn leads_to_report(path: Path) -> Bool {
+  claim if succeeds and not result { was_found_apart_from_report(path) }
+
+  if io.is_same_file(path, null_device()) and not is_open_stream(path) { return false }
+
+  // /dev/tty is a device of its own, but it writes to the terminal.
+  io.is_same_file(path, standard_output())
+    or (Terminal.is_terminal(:output) and io.is_same_file(path, "/dev/tty"))
+}
+
+fn refuse_to_mix_with_report(path: Path, if_unknown: Trouble) {
+  claim if succeeds { was_found_apart_from_report(path) }
+
+  is_mixed = leads_to_report(path) catch e { stop(if_unknown, e.unquoted()) }
+  if is_mixed {
+    stop(:bad_input, "{path} leads to standard output, where the report goes")
+  }
 }
 
 // There was no ordinary file there, or else what it held was nothing, or began as a cartridge does.
@@ -523,10 +551,12 @@ fn run_compile(loops: Loops, options: Compile) {
     }
   }
 
+  refuse_to_mix_with_report(options.out.path(), if_unknown: :bad_input)
   refuse_to_replace(loops, options.out)
   refuse_to_replace(options.mask, options.out)
   refuse_to_destroy(options.out.path())
   if options.map is some(map) {
+    refuse_to_mix_with_report(map.path(), if_unknown: :lost_output)
     refuse_to_share(options.out, map.path())
     refuse_to_replace(loops, map)
     refuse_to_replace(options.mask, map)
@@ -577,14 +607,6 @@ fn run_compile(loops: Loops, options: Compile) {
 
 // Loops of unrelated lengths may take days to line up, and nobody wants that GIF by accident.
 const max_default_frames = 10_000
-
-// Whether it's a name, such as /dev/stdout, for a stream that's already open. Those are the links
-// that a save doesn't follow, so it never replaces the file that the shell may have put behind one.
-fn is_open_stream(path: Path) -> Bool {
-  claim if succeeds and result { Disk.save_target(path) returned :same }
-
-  io.stat_no_follow(path)?.kind == :link and Disk.save_target(path) is :same
-}
 
 // There was no ordinary file there to replace, or else it was empty.
 spec fn was_found_vacant(path: Path) -> Bool {

@@ -1222,6 +1222,7 @@ test "--replace belongs to play alone" with scenarios {
 
 test "neither the cartridge nor the map goes where the report does" with scenarios {
   with_tool(() => {
+    write_file("/dev/stdout", "")  // The simulated machine has none. test/streams.py has real ones.
     refusal = message(2, "/dev/stdout leads to standard output, where the report goes")
     expect run_command("compile wave.gif -o /dev/stdout") == refusal
     expect run_command("compile wave.gif -o c --map /dev/stdout") == refusal

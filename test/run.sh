@@ -17,7 +17,7 @@ cmp blink.cart again.cart
 
 # A device or a pipe is written without being read.
 "$PROGRAM" compile blink.gif -o /dev/null
-"$PROGRAM" compile blink.gif -o /dev/stdout | head -c 4 | grep -q STIL
+"$PROGRAM" compile blink.gif -o /dev/stderr 2>&1 > /dev/null | cmp - blink.cart
 
 # A file that turns up at the output's name during a compile is kept. The pipe holds the compile up.
 mkfifo slow.gif

@@ -6,6 +6,7 @@ import os
 import pty
 import socket
 import subprocess
+import tempfile
 import termios
 
 PROGRAM = os.environ["PROGRAM"]
@@ -38,12 +39,14 @@ open("out", "wb").close()
 os.link("out", "twin")
 os.mkfifo("fifo")
 terminal = pty.openpty()[1]
+nameless = tempfile.TemporaryFile()
 ours, theirs = socket.socketpair()
 
 # Each of these is a standard output, with the names that lead to it alone.
 sinks = [
     (os.open("out", os.O_WRONLY | os.O_APPEND), ["out", "./out", "link", "twin"]),
     (os.open("fifo", os.O_RDWR), ["fifo"]),
+    (nameless.fileno(), []),
     (os.pipe()[1], []),
     (theirs.fileno(), []),
     (terminal, [os.ttyname(terminal)]),
