@@ -20,6 +20,7 @@ None.
 14. An earlier map that differs is never replaced. `--replace` belongs to `play` alone.
 15. Unless I give `--replace`, `play` never destroys a file of mine.
 16. If `compile` gives exit 0, the cartridge and the map have nothing of the report in them.
+17. Once Ctrl-C has stopped `play`, my folder has the finished output, or is as it was before.
 
 In all the other rules, here and below, the retimed loops count as what I drew.
 
@@ -56,5 +57,6 @@ In all the other rules, here and below, the retimed loops count as what I drew.
 - A mask that marks no pixel gives exit 2, whatever else is protected. If it's also the wrong size, the message is about its size.
 - Approximations use only colors that the artist drew, and the same input always gives the same cartridge. They aren't the best possible, so a lower `--colors` or `--writes` sometimes looks better.
 - Without `--replace`, `play` looks at its output once it has read the cartridge, and again when it has played the last frame. A name for a stream that's already open, such as `/dev/stdout`, needs no `--replace`, even if the shell has sent that to a file.
+- Every command stops within about a second of Ctrl-C, SIGTERM or SIGHUP, prints nothing more, and ends by that signal. A second Ctrl-C doesn't cut `play`'s cleaning up short. A signal that was ignored at the start, as under `nohup`, stays ignored.
 - `play` needs `--frames` if the scene takes over 10,000 frames to repeat.
 - `demo` never replaces a file. If one of its three names is taken by anything but its own drawing, it writes nothing.

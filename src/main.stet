@@ -1,7 +1,9 @@
 // The command line. This is the only module that touches files.
 import cli
+import file_changes { Writer }
 import io
 import system { Disk }
+import tasks
 import unix { Terminal }
 import ./blame
 import ./canvas { Area }
@@ -20,6 +22,7 @@ import ./recorder
 import ./report { Retimed }
 import ./rom
 import ./scene { Placed, Scene, common_frame_time, keeps_time }
+import ./stopping
 import ./timing { Timing, in_ms }
 
 // These are the only ways that anything is written. Only `save`, `save_map` and `run_play` can
@@ -608,10 +611,23 @@ fn run_compile(loops: Loops, options: Compile) {
 // Loops of unrelated lengths may take days to line up, and nobody wants that GIF by accident.
 const max_default_frames = 10_000
 
-// There was no ordinary file there to replace, or else it was empty.
+// Whether it's a new name or an ordinary file, and not something that's written directly.
+fn is_saved_whole(path: Path) -> Bool {
+  claim if succeeds and not result { was_found_direct(path) }
+
+  not is_open_stream(path) and (io.stat(path)?.kind else :file) == :file
+}
+
+// It was an open stream, or something such as a pipe or a device, so writing to it replaces
+// nothing.
+spec fn was_found_direct(path: Path) -> Bool {
+  is_open_stream(path) returned true
+    or any io.stat(looked_at) returned some(found) { looked_at == path and found.kind != :file }
+}
+
 spec fn was_found_vacant(path: Path) -> Bool {
-  is_open_stream(path) returned true or any io.stat(looked_at) returned found {
-    looked_at == path and (found?.kind != :file or found?.size == 0)
+  any io.stat(looked_at) returned found {
+    looked_at == path and (found is none or found?.size == 0)
   }
 }
 
@@ -619,14 +635,8 @@ spec fn was_found_vacant(path: Path) -> Bool {
 fn refuse_unless_vacant(path: Path) {
   claim if succeeds { was_found_vacant(path) }
 
-  is_taken = (not is_open_stream(path)
-      and io.stat(path) is some(found)
-      and found.kind == :file
-      and found.size != 0) catch e {
-    stop(:bad_input, e.unquoted())
-  }
-
-  if is_taken {
+  found = io.stat(path) catch e { stop(:bad_input, e.unquoted()) }
+  if found is some(file) and file.size != 0 {
     stop(
       :bad_input,
       "writing {path} would replace a file that isn't empty. Give a new name, or --replace",
@@ -634,38 +644,69 @@ fn refuse_unless_vacant(path: Path) {
   }
 }
 
+// Nothing can stop a sync, so each has to be short.
+const max_unsynced_bytes = 32 << 20
+
+// A file gets the whole playback, or else its folder is left as it was, even after a signal.
+fn write_playback(out: Path?, may_replace: Bool, fill: fn(fn([u8]) fails io.Error) fails io.Error) {
+  path = out else return io.save_or_print(none, fill)
+  if not is_saved_whole(path) { return io.save_or_print(path, fill) }
+
+  if not may_replace { refuse_unless_vacant(path) }
+  stopping.cancel_at_signal(() => file_changes.save_by_writer(path, f: (edit file) => {
+    var synced = 0
+    fill(bytes => {
+      if not tasks.yield_now() { fail io.error(path, :canceled) }
+      file.add(bytes)
+      if file.position() - synced >= max_unsynced_bytes {
+        file.sync()
+        synced = file.position()
+      }
+    })
+
+    // Playing takes a while, so a file may have turned up since the name was first looked at.
+    file.sync()
+    if not may_replace { refuse_unless_vacant(path) }
+  }))
+}
+
 fn run_play(file: cli.File, options: Play) {
-  // The only file that may be replaced is the one that was named as the output.
+  // The only file that may be written is the one that was named as the output.
   claim before io.save_or_print(out, _) { out == options.out.path() }
+  claim before file_changes.save_by_writer(path, _, _) { path == options.out.path() }
 
   // The frames never replace the cartridge.
   claim before io.save_or_print(out, _) {
     if out is some(path) { was_found_apart(file, path) }
   }
 
+  claim before file_changes.save_by_writer(path, _, _) { was_found_apart(file, path) }
+
   // Without --replace, none of the artist's files is ever lost.
   claim before io.save_or_print(out, _) {
-    if out is some(path) { options.replace or was_found_vacant(path) }
+    if out is some(path) { was_found_direct(path) }
   }
 
-  claim never uses files except [files.read, io.save_or_print]
+  claim before file_changes.save_by_writer(path, _, _) { options.replace or was_found_vacant(path) }
+
+  claim never uses files except [
+    files.read,
+    io.save_or_print,
+    file_changes.save_by_writer,
+    Writer.add,
+    Writer.sync,
+  ]
 
   if options.out.file() is some(out) { refuse_to_replace([file], out) }
   cartridge = read_cartridge(file)
   frames = options.frames else default_frames(cartridge)
-  spared = if options.replace { none } else { options.out.path() }
-  if spared is some(path) { refuse_unless_vacant(path) }
-
   var machine = Machine(cartridge), has_waited = false
-  io.save_or_print(options.out.path(), add => {
+  write_playback(options.out.path(), options.replace, add => {
     if options.ppm {
       recorder.record_ppm(edit machine, frames, add)
     } else {
       has_waited = recorder.record_gif(edit machine, frames, add)
     }
-
-    // Playing takes a while, so a file may have turned up since the name was first looked at.
-    if spared is some(path) { refuse_unless_vacant(path) }
   }) catch io.Error(e) {
     stop(:lost_output, e.unquoted())
   }

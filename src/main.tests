@@ -5,6 +5,7 @@ import server/scenarios {
 import crc
 import file_details
 import random { Rng }
+import unix { SignalKind }
 import ./canvas { Ink, clear }
 import ./history { shortest_loop }
 import ./sketches {
@@ -1215,6 +1216,37 @@ test "--replace belongs to play alone" with scenarios {
   with_tool(() => {
     result = run_command("{command} --replace")
     expect result.exit_code == 2 and result.stderr.contains("--replace")
+  })
+}
+
+test "whatever fails, a playback is written whole or not at all" with scenarios {
+  with_tool(() => {
+    expect run_command("compile wave.gif -o c").exit_code == 0
+    check_all_or_nothing("play c -o lamp.gif --replace")
+  })
+}
+
+test "a signal during a slow sync leaves the folder as it was" with scenarios {
+  (signal, exit_code) = each((SignalKind.int, 130), (SignalKind.term, 143), (SignalKind.hup, 129))
+  with_tool(() => {
+    expect run_command("compile wave.gif -o c").exit_code == 0
+    write_file("art/old", "ideas")
+    set_disk_fault(:slow(800ms))
+    play = scenarios.start_command("play c -o art/old --replace")
+    expect play.wait_for_exit(400ms) is none and io.list_names("art").size == 2
+    play.signal(signal)
+    expect play.wait_for_exit(1s) == exit_code and play.stderr() == ""
+    expect io.list_names("art") == ["old"] and scenarios.read_file("art/old") == "ideas"
+  })
+}
+
+test "a playback that can't be saved is lost output" with scenarios {
+  name = each("nowhere/out.gif", "art", "wave.gif/out.gif")
+  with_tool(() => {
+    write_file("art/notes", "ideas")
+    expect run_command("compile wave.gif -o c").exit_code == 0
+    result = run_command("play c -o {name}")
+    expect result.exit_code == 3 and result.stderr.starts_with("stillwater: {name}: ")
   })
 }
 
