@@ -1261,3 +1261,14 @@ test "neither the cartridge nor the map goes where the report does" with scenari
     expect read_file_bytes("c") is none
   })
 }
+
+// ## Names that the demo finds taken
+
+test "demo writes nothing if a link that leads nowhere has one of its names" with scenarios {
+  with_tool(() => {
+    io.make_folders("e")
+    file_details.make_symlink("gone", "e/windows.gif")
+    expect run_command("demo -o e") == message(2, "the demo would replace e/windows.gif")
+    expect io.list_names("e") == ["windows.gif"]
+  })
+}
