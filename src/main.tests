@@ -1272,3 +1272,29 @@ test "demo writes nothing if a link that leads nowhere has one of its names" wit
     expect io.list_names("e") == ["windows.gif"]
   })
 }
+
+test "whatever has one of its names, demo names that and writes nothing" with scenarios {
+  name = each("sunset.gif", "waterfall.gif", "windows.gif")
+  targets: List<Path> = [
+    "gone", "gone/deeper", "../gone", "notes", "notes/deeper", ".", "next", "sunset.gif",
+    "windows.gif",
+  ]
+  taker = each(0..targets.size + 2)
+  with_tool(() => {
+    path: Path = "e/{name}"
+    write_file("e/notes", "ideas")
+    file_details.make_symlink("gone", "e/next")
+    if targets.get(taker) is some(target) {
+      file_details.make_symlink(target, path)
+    } else if taker == targets.size {
+      io.make_folders(path)
+    } else {
+      io.save(path, "")
+    }
+
+    had = io.list_names("e")
+    result = run_command("demo -o e")
+    expect result.exit_code == 2 and result.stderr.contains("e/{name}")
+    expect io.list_names("e") == had
+  })
+}
