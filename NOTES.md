@@ -59,4 +59,4 @@ In all the other rules, here and below, the retimed loops count as what I drew.
 - Without `--replace`, `play` looks at its output once it has read the cartridge, and again when it has played the last frame. A name for a stream that's already open, such as `/dev/stdout`, needs no `--replace`, even if the shell has sent that to a file.
 - Every command stops within about a second of Ctrl-C, SIGTERM or SIGHUP, prints nothing more, and ends by that signal. A second Ctrl-C doesn't cut `play`'s cleaning up short. A signal that was ignored at the start, as under `nohup`, stays ignored.
 - `play` needs `--frames` if the scene takes over 10,000 frames to repeat.
-- `demo` never replaces a file. If one of its three names is taken by anything but its own drawing, it writes nothing.
+- `demo` never replaces a file. If one of its three names is taken by anything but its own drawing, even by a link that leads nowhere, it gives exit 2, names that, and writes nothing.

@@ -739,13 +739,20 @@ fn run_demo(folder: Path) {
   var missing = List<(Path, List<u8>)>()
   for (name, gif) in demo.files() {
     path: Path = "{folder}/{name}"
-    found = io.read(path) catch e {
-      if e.reason is not :missing { stop(:bad_input, e.unquoted()) }
+
+    // A link takes its name even if it leads nowhere.
+    taker = io.stat_no_follow(path) catch e { stop(:bad_input, e.unquoted()) }
+    if taker is none {
       missing.push((path, gif))
       continue
     }
 
-    if found != gif { stop(:bad_input, "the demo would replace {path}") }
+    is_own = (io.read(path) == gif) catch e {
+      if e.reason is not :missing { stop(:bad_input, e.unquoted()) }
+      false
+    }
+
+    if not is_own { stop(:bad_input, "the demo would replace {path}") }
   }
 
   for (path, gif) in missing {
