@@ -207,7 +207,12 @@ fn refuse_to_replace(inputs: [cli.File], output: cli.File) {
 // Whether it's a name, such as /dev/stdout, for a stream that's already open. Those are the links
 // that a save doesn't follow, so it never replaces the file that the shell may have put behind one.
 fn is_open_stream(path: Path) -> Bool {
-  claim if succeeds and result { Disk.save_target(path) returned :same }
+  claim if succeeds and result {
+    Disk.save_target(path) returned :same
+      and any io.stat_no_follow(looked_at) returned some(found) {
+        looked_at == path and found.kind == :link
+      }
+  }
 
   io.stat_no_follow(path)?.kind == :link and Disk.save_target(path) is :same
 }

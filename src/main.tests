@@ -1210,6 +1210,31 @@ test "an earlier playback is kept too, and the cartridge is kept even with --rep
   })
 }
 
+test "a playback that replaced a drawing compiles as the first loop did" with scenarios {
+  report = CommandResult {
+    stdout: """
+      picture    1x1, 100 ms a frame, repeating after 2 frames
+      histories  1, with up to 1 changing in one frame
+      palette    1 of 256 entries, with up to 1 of 128 writes in one frame
+      program    15 bytes, with 1 counter and 0 shifted copies
+
+      Every frame matches the original exactly.
+
+      """,
+  }
+
+  with_tool(() => {
+    write_file("a.gif", row([[0x102030, 0x405060]]).gif())
+    write_file("b.gif", still(2, [0x707010, clear]).gif())
+    write_file("empty.gif", "")
+    expect run_command("compile a.gif -o a.cart") == report
+    expect run_command("play a.cart -o b.gif") == needs_replace("b.gif")
+    expect run_command("play a.cart -o empty.gif") == CommandResult {}
+    expect run_command("play a.cart -o b.gif --replace") == CommandResult {}
+    expect run_command("compile b.gif -o b.cart") == report
+  })
+}
+
 test "--replace belongs to play alone" with scenarios {
   command =
     each("compile wave.gif -o lamp.gif", "compile wave.gif -o c --map lamp.gif", "demo -o .")
