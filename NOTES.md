@@ -30,6 +30,7 @@ In all the other rules, here and below, the retimed loops count as what I drew.
 - If the protected areas alone don't fit, the compiler says how many entries and writes they need.
 - A refusal writes nothing, and leaves the files of `-o` and `--map` as they were.
 - `compile` replaces an ordinary file, directly or through a link, only if it's empty or begins with `STIL` and the version byte, 1. Any other, or one that can't be read, gives exit 2. It looks before it reads the loops, and again just before it writes.
+- `compile` can't write to a named pipe, or to `>(command)`. With `-o` or `--map`, that gives exit 3, once the scene has compiled.
 - `/dev/tty` counts as standard output whenever that's a terminal. `/dev/stdout` is refused even if it goes to `/dev/null`.
 - The map is a GIF of one frame, of the picture's size, with no transparency. An approximated pixel is blue if its history's error, as the report prints it, is below 4.00, even at 0.00. It's yellow from 4.00, and red from 16.00. Every history is mapped, with or without `--all`.
 - `--map` gives exit 2 if it's `-`, a loop, a mask or the file of `-o`, before the loops are read. It gives exit 2 for any other file that `-o` couldn't replace, once the scene has compiled and before anything is written. But a file that already holds this very map is accepted, and left as it is.
@@ -44,6 +45,7 @@ In all the other rules, here and below, the retimed loops count as what I drew.
 - A loop is retimed if any of its delays changed, even if its length didn't. Each such loop gets a line after the report's `program` line, backmost first, with its old and new lengths and its shortest and longest new delays. An exact scene then "matches the retimed loops". Control characters in a loop's name are escaped, as in messages.
 - A played GIF keeps the artist's time. If the console's frame is 10 ms, frames that look the same are joined. A change that comes only 10 ms after another waits 10 ms more, so a picture of 10 ms may be skipped. The warning then ends with "some changes come 10 ms late, or are skipped. Try --ppm". A last picture of 10 ms is held for 20. PPM output always has every frame.
 - A GIF that's cut short or damaged is refused whole, even if its first frames could be read.
+- A frame that reaches outside its GIF is cropped, and whatever follows a GIF's end is ignored.
 - A GIF's background color and repeat count are ignored. Where no loop has drawn, the screen is black.
 - The picture reaches from 0,0 to the furthest edge of any loop.
 - A pixel of one loop repeats as soon as its colors do, however the GIF's frames divide them. If that takes over 65,535 frames, the scene is refused, unless later loops always cover that pixel.
