@@ -1,4 +1,4 @@
-// The command line. This is the only module that touches files.
+// Runs the commands. This is the only module that touches files.
 import cli
 import file_changes { Writer }
 import io
@@ -6,12 +6,13 @@ import system { Disk }
 import tasks
 import unix { Terminal }
 import ./blame
-import ./canvas { Area }
-import ./cartridge { Cartridge, FrameTime, WriteBudget }
-import ./compiler { Limits, PaletteSize }
+import ./cartridge { Cartridge, FrameTime }
+import ./command_line { Command, Compile, FrameCount, Length, Loops, Play, Position }
+import ./compiler { Limits }
 import ./console { Machine }
 import ./demo
 import ./error_map
+import ./failure { Trouble, stop }
 import ./gif_writer
 import ./layer { Layer }
 import ./load
@@ -30,139 +31,6 @@ import ./timing { Timing, in_ms }
 claim never uses files except [files.read, save, save_map, run_play, io.make_folders, io.save_new]
 claim never uses save except [run_compile]
 claim never uses save_map except [run_compile]
-
-// Compiles looping GIFs into one picture that never changes, and plays it by changing its palette.
-type Command =
-  | compile(loops: Loops, Compile)   // make a cartridge from GIFs, the backmost first
-  | play(cartridge: cli.File, Play)  // run a cartridge on the console, and save its frames
-  | list(cartridge: cli.File)        // print a cartridge's program
-  | demo(Demo)                       // draw three loops to try it on
-
-Command is cli.Cli
-
-type Loops = List<cli.File> where it.size > 0
-
-data Compile {
-  out: cli.File,       // the cartridge to write
-  at: List<Position>,  // where a loop's top left corner goes. Give one for each loop, or none
-  frame: Span?,        // the console's frame (default: the longest that divides the drawn delays)
-  // how long one pass of a loop takes, or auto. Give one for each loop, or none
-  length: List<Length>,
-  repeat: Span?,              // a time in which every loop plays a whole number of passes
-  colors: PaletteSize = 256,  // the palette's entries
-  writes: WriteBudget = 128,  // how many entries can change between two frames
-  protect: List<Rectangle>,   // an area that's never approximated
-  mask: List<cli.File>,       // a GIF whose drawn pixels are never approximated
-  all: Bool,                  // list every approximated history, and not just the most visible
-  map: cli.File?,             // a GIF to write, which shows where the picture was approximated
-}
-
-Compile is cli.Cli {
-  out as "-o --out",
-  at as "--at X,Y",
-  frame as "--frame MS",
-  length as "--length MS",
-  repeat as "--repeat MS",
-  protect as "--protect X,Y,W,H"
-}
-
-data Play {
-  out: cli.FileOrDash,  // the GIF to write, or - for standard output
-  frames: FrameCount?,  // how many frames to play (default: until it repeats)
-  ppm: Bool,            // write a stream of PPM pictures, and not a GIF
-  replace: Bool,        // replace the output even if it isn't empty
-}
-
-type FrameCount = Int where it >= 1
-
-Play is cli.Cli { out as "-o --out" }
-
-data Demo {
-  out: cli.File,  // the folder to put them in
-}
-
-Demo is cli.Cli { out as "-o --out" }
-
-data Position { x: u16, y: u16 }
-
-Position is Shown {
-  fn text(self) -> Text { "{@x},{@y}" }
-}
-
-Position is FromText {
-  misfit = "must be X,Y in pixels"
-
-  fn read(text: Str) -> Position? {
-    [x, y] = try pixel_counts(text) else return none
-    Position { x, y }
-  }
-}
-
-data Rectangle { area: Area }
-
-Rectangle is Shown {
-  fn text(self) -> Text { "{@area}" }
-}
-
-Rectangle is FromText {
-  misfit = "must be X,Y,WIDTH,HEIGHT in pixels"
-
-  fn read(text: Str) -> Rectangle? {
-    [x, y, width, height] = try pixel_counts(text) else return none
-    Rectangle { area: Area.of(x, y, width, height) }
-  }
-}
-
-fn pixel_counts(text: Str) -> List<u16>? {
-  var counts = List<u16>()
-  for part in text.split(',') { counts.push(try u16.of(try part.parse_digits(10))) }
-  counts
-}
-
-// It's given in milliseconds, and kept in hundredths of a second.
-data Span { time: FrameTime }
-
-Span is Shown {
-  fn text(self) -> Text { "{10 * @time}" }
-}
-
-Span is FromText {
-  misfit = "must be a multiple of 10, from 10 to 655350"
-
-  fn read(text: Str) -> Span? {
-    ms = try text.parse_digits(10)
-    if ms % 10 != 0 { return none }
-    Span { time: try FrameTime.of(ms / 10) }
-  }
-}
-
-// It has no span if it's `auto`.
-data Length { span: Span? }
-
-Length is Shown {
-  fn text(self) -> Text {
-    if @span is some(span) { "{span}" } else { "auto" }
-  }
-}
-
-Length is FromText {
-  misfit = "must be auto, or a multiple of 10, from 10 to 655350"
-
-  fn read(text: Str) -> Length? {
-    if text == "auto" { return Length { span: none } }
-    Length { span: try Span.read(text) }
-  }
-}
-
-table Trouble    | exit_code: u8 {
-  cannot_compile | 1
-  bad_input      | 2
-  lost_output    | 3
-}
-
-data Failure { trouble: Trouble, message: Text }
-
-fn stop(trouble: Trouble, message: Str) -> never fails Failure { fail Failure { trouble, message } }
 
 fn read_file(file: cli.File) -> List<u8> {
   io.read(file.path()) catch e { stop(:bad_input, e.unquoted()) }
@@ -355,10 +223,6 @@ fn read_loops(files: Loops, positions: [Position]) -> List<Placed> {
     at = positions.get(n) else Position { x: 0, y: 0 }
     Placed { layer: read_layer(files[n]), left: at.x, top: at.y }
   })
-}
-
-spec fn Compile.sets_timing(self) -> Bool {
-  @frame is not none or @repeat is not none or not @length.is_empty()
 }
 
 spec fn is_asked_for(timing: Timing, loops: [Placed], options: Compile) -> Bool {
