@@ -7,37 +7,14 @@ import file_details
 import random { Rng }
 import unix { SignalKind }
 import ./canvas { Ink, clear }
+import ./commands/harness {
+  compile_command, contents, late_warning, message, not_a_cartridge, play_as_ppm, too_long,
+  with_tool, write_five_loops,
+}
 import ./history { shortest_loop }
 import ./sketches {
   Sketch, drawn_at, drawn_histories, plain_frame_time, plain_needs, plain_retimed, plain_size,
-  plain_squared_error, random_loop_time, random_long_sketches, random_sketches, row,
-}
-
-// wave.gif is three phases of one wave, and lamp.gif blinks red over the middle one.
-fn with_tool(scene: fn()) {
-  scenarios.run(main, autostart: false, () => {
-    write_file("wave.gif", row([[1, 2, 3], [2, 3, 1], [3, 1, 2]]).gif())
-    write_file("lamp.gif", row([[clear, clear], [0xFF0000, clear]]).gif())
-    scene()
-  })
-}
-
-fn message(exit_code: u8, text: Str) -> CommandResult {
-  CommandResult { exit_code, stderr: "stillwater: {text}\n" }
-}
-
-// Each pixel's colors, from the PPM pictures that `play` writes.
-fn played_histories(cartridge: Str, width: Int, height: Int, frames: Int) -> List<List<u32>> {
-  expect run_command("play {cartridge} --ppm --frames {frames} -o played --replace")
-    == CommandResult {}
-  stream = read_file_bytes("played") else panic("it was written")
-  header = "P6\n{width} {height}\n255\n"
-  pictures = stream.chunks(header.size + 3 * width * height).list()
-  expect pictures.size == frames and pictures.all(picture => picture.starts_with(header))
-  List.filled_by(width * height, pixel => {
-    at = header.size + 3 * pixel
-    pictures.map(bytes => u32(bytes[at]) * 0x1_0000 + u32(bytes[at + 1]) * 0x100 + bytes[at + 2])
-  })
+  plain_squared_error, random_loop_time, random_long_sketches, random_sketches, row, still,
 }
 
 test "two loops compile, and play until they line up again" with scenarios {
@@ -53,7 +30,7 @@ test "two loops compile, and play until they line up again" with scenarios {
       """
 
     expect run_command("play c -o out.gif") == CommandResult {}
-    played = Layer.from_gif(read_file_bytes("out.gif") else panic("it was written"))
+    played = Layer.from_gif(contents("out.gif"))
     expect played.delays == [10; 6]
     expect played.history_of.map(id => played.histories[id])
       == [[1, 2, 3, 1, 2, 3], [0xFF0000, 3, 0xFF0000, 2, 0xFF0000, 1], [3, 1, 2, 3, 1, 2]]
@@ -65,7 +42,7 @@ test "a loop of 30 frames a second plays at its own speed" with scenarios {
     write_file("video.gif", Sketch { ..row([[1, 2, 3]]), delays: [3, 3, 4] }.gif())
     expect run_command("compile video.gif -o c").exit_code == 0
     result = run_command("play c -o out.gif")
-    played = Layer.from_gif(read_file_bytes("out.gif") else panic("it was written"))
+    played = Layer.from_gif(contents("out.gif"))
     expect played.delays == [3, 3, 4] and played.histories == [[1, 2, 3]]
     expect result == CommandResult {}
   })
@@ -82,7 +59,7 @@ test "loops can be placed, and played as PPM" with scenarios {
 test "a loop can be placed lower down" with scenarios {
   with_tool(() => {
     expect run_command("compile wave.gif --at 0,1 -o c").exit_code == 0
-    expect played_histories("c", 3, 2, 2) == [[0, 0], [0, 0], [0, 0], [1, 2], [2, 3], [3, 1]]
+    expect play_as_ppm("c", 3, 2, 2) == [[0, 0], [0, 0], [0, 0], [1, 2], [2, 3], [3, 1]]
   })
 }
 
@@ -120,23 +97,8 @@ test "each mark counts, and just where it is" with scenarios {
     expect run_command("compile six.gif --colors 2 {marks} -o c")
       == message(1, "the protected areas alone need 3 entries, and 0 writes in one frame")
     expect run_command("compile six.gif --colors 3 {marks} -o c").exit_code == 0
-    expect Set.of(played_histories("c", 2, 3, 1).flatten()) == Set.of<u32>([2, 3, 5])
+    expect Set.of(play_as_ppm("c", 2, 3, 1).flatten()) == Set.of<u32>([2, 3, 5])
   })
-}
-
-fn still(width: Int, take inks: List<Ink>) -> Sketch {
-  Sketch { width, delays: [10], frames: [inks] }
-}
-
-// Saves the loops, and returns a command that compiles them.
-fn compile_command(drawn: [Sketch]) -> Text {
-  var command = "compile -o c"
-  for n, sketch in drawn {
-    write_file("{n}.gif", sketch.gif())
-    command.add(" {n}.gif --at {sketch.left},{sketch.top}")
-  }
-
-  command
 }
 
 // Adds some rectangles and masks to a command, and returns which pixels they mark. A mask that
@@ -190,18 +152,18 @@ test "random loops, placed and protected, play as they were drawn" (seed: u32) w
 
     entries = max(least.entries, 1)
     expect run_command("{command} --colors {entries} --writes {least.writes}").exit_code == 0
-    played = played_histories("c", width, height, original[0].size)
+    played = play_as_ppm("c", width, height, original[0].size)
     expect marked.all(pixel => played[pixel] == original[pixel])
     expect plain_needs(played).entries <= entries and plain_needs(played).writes <= least.writes
 
     all = plain_needs(original)
     expect run_command("{command} --colors {all.entries} --writes {all.writes}").exit_code == 0
-    expect played_histories("c", width, height, original[0].size) == original
+    expect play_as_ppm("c", width, height, original[0].size) == original
 
     // A GIF can't have a picture for each 10 ms frame. The next test has those scenes.
     if plain_frame_time(drawn) == 1 { return }
     expect run_command("play c --frames {original[0].size} -o out.gif").exit_code == 0
-    gif = Layer.from_gif(read_file_bytes("out.gif") else panic("it was written"))
+    gif = Layer.from_gif(contents("out.gif"))
     expect gif.width == width and gif.delays.all(delay => delay == plain_frame_time(drawn))
     expect gif.history_of.map(id => gif.histories[id].map(ink => u32(ink))) == original
   })
@@ -229,8 +191,7 @@ test "a played GIF keeps the artist's time" (seed: u32) with scenarios {
   with_tool(() => {
     expect run_command(compile_command(drawn)).exit_code == 0
     result = run_command("play c --frames {frames} -o out.gif")
-    played =
-      pictures_by_time(Layer.from_gif(read_file_bytes("out.gif") else panic("it was written")))
+    played = pictures_by_time(Layer.from_gif(contents("out.gif")))
 
     // A picture is on time, unless the one before it has only just come up.
     var age = 0, is_late = false
@@ -252,13 +213,10 @@ test "a picture can last for longer than a GIF's longest delay" with scenarios {
     write_file("still.gif", Sketch { ..row([[7, 7]]), delays: [2, 3] }.gif())
     expect run_command("compile still.gif -o c").exit_code == 0
     expect run_command("play c --frames {frames} -o out.gif") == CommandResult {}
-    played = Layer.from_gif(read_file_bytes("out.gif") else panic("it was written"))
+    played = Layer.from_gif(contents("out.gif"))
     expect pictures_by_time(played) == List.filled(frames, [u32(7)].list())
   })
 }
-
-const late_warning = "a GIF can't show a picture for only 10 ms, "
-  + "so some changes come 10 ms late, or are skipped. Try --ppm"
 
 test "protection that can't be honored is refused" with scenarios {
   with_tool(() => {
@@ -307,7 +265,7 @@ test "the dimmest mark is a mark, and a damaged cartridge is replaced" with scen
 test "play warns when it can't show what the cartridge asks for" with scenarios {
   with_tool(() => {
     expect run_command("compile wave.gif -o c").exit_code == 0
-    wave = rom.decode(read_file_bytes("c") else panic("it was written"))
+    wave = rom.decode(contents("c"))
     write_file("c", rom.encode(Cartridge { ..wave, write_budget: 1 }))
     expect run_command("play c --frames 2 -o out.gif")
       == message(0, "the program overran its budget, and 2 writes came late")
@@ -358,25 +316,6 @@ test "a scene that's past the console's limits is refused" with scenarios {
   })
 }
 
-// Saves 37.gif to 53.gif, which have that many frames. Each of ten pixels shows two of them, and an
-// eleventh is still.
-fn write_five_loops() {
-  loops = [
-    (37, 0x7A3030, [0, 1, 2, 3]),
-    (41, 0x307A30, [0, 4, 5, 6]),
-    (43, 0x30307A, [1, 4, 7, 8]),
-    (47, 0x7A7A30, [2, 5, 7, 9]),
-    (53, 0x7A307A, [3, 6, 8, 9]),
-  ]
-
-  for (period, color, pixels) in loops {
-    var histories = List.filled(10, List.filled(period, Ink(clear)))
-    for n, pixel in pixels { histories[pixel][n + 1..].fill(Ink(color)) }
-    histories.push(List.filled(period, Ink(0x202020)))
-    write_file("{period}.gif", row(histories).gif())
-  }
-}
-
 test "a scene that plainly fits compiles, though its busiest frame can't be found" with scenarios {
   marks = each("", " --protect 0,0,11,1")
   with_tool(() => {
@@ -401,11 +340,6 @@ test "a scene that plainly fits compiles, though its busiest frame can't be foun
 
     expect read_file_bytes("d") is none
   })
-}
-
-fn too_long(pixel: Str, frame: Str, loops: Str) -> CommandResult {
-  limit = "takes more than 65,535 frames of {frame} to repeat, which is all that a counter holds"
-  message(1, "the pixel at {pixel} {limit}. It shows {loops}. Try --repeat")
 }
 
 test "a pixel that takes too long to repeat is named, with its loops" with scenarios {
@@ -470,7 +404,7 @@ test "a refusal lists just the loops that change at its pixel and can be seen th
 test "a forged cartridge is refused, or else it lists and plays" (at: u8, byte: u8) with scenarios {
   with_tool(() => {
     expect run_command("compile wave.gif lamp.gif --at 0,0 --at 0,1 -o c").exit_code == 0
-    var forged = read_file_bytes("c") else panic("it was written")
+    var forged = contents("c")
     forged.truncate(forged.size - 4)
     forged[at % forged.size] = byte
     forged.put_le32(crc.crc32(0, forged))
@@ -521,10 +455,6 @@ test "an output never replaces an input" with scenarios {
   })
 }
 
-fn not_a_cartridge(name: Str) -> CommandResult {
-  message(2, "writing {name} would replace a file that isn't a cartridge")
-}
-
 test "a forgotten output name doesn't cost a drawing" with scenarios {
   with_tool(() => {
     lamp = read_file_bytes("lamp.gif")
@@ -552,7 +482,7 @@ test "compile replaces just a file that's empty or begins with STIL and the vers
     write_file("old", had)
     file_details.make_symlink("old", "link")
     result = run_command("compile wave.gif -o {out}")
-    has = read_file_bytes("old") else panic("it was written")
+    has = contents("old")
     if had.is_empty() or had.starts_with("STIL\x01") {
       expect result.exit_code == 0 and rom.decode(has).width == 3
     } else {
@@ -591,7 +521,7 @@ test "demo leaves an artist's file of the same name alone" with scenarios {
 test "demo can be run again, and puts back what's missing" with scenarios {
   with_tool(() => {
     expect run_command("demo -o art") == CommandResult {}
-    waterfall = read_file_bytes("art/waterfall.gif") else panic("it was written")
+    waterfall = contents("art/waterfall.gif")
     write_file("again/waterfall.gif", waterfall)
     expect run_command("demo -o again") == CommandResult {}
     for name in ["sunset.gif", "waterfall.gif", "windows.gif"] {
@@ -617,7 +547,7 @@ test "a loop whose delays change is retimed, though its length stays" with scena
     expect report_end("compile wave.gif ./flash.gif --frame 100 -o c")
       == "retimed    ./flash.gif from 2,000 to 2,000 ms, with frames of 100 to 1,000 ms"
         + matches_retimed
-    expect played_histories("c", 3, 1, 20)[0] == List.filled(10, u32(1)) + [2] + [3; 9]
+    expect play_as_ppm("c", 3, 1, 20)[0] == List.filled(10, u32(1)) + [2] + [3; 9]
   })
 }
 
@@ -635,7 +565,7 @@ test "a shorter frame that divides the delays retimes nothing" with scenarios {
   with_tool(() => {
     expect report_end("compile wave.gif --frame 50 -o c")
       == "\nEvery frame matches the original exactly."
-    expect played_histories("c", 3, 1, 6)[0] == [1, 1, 2, 2, 3, 3]
+    expect play_as_ppm("c", 3, 1, 6)[0] == [1, 1, 2, 2, 3, 3]
   })
 }
 
@@ -666,7 +596,7 @@ test "a new delay of 10 ms really is 10 ms" with scenarios {
   with_tool(() => {
     expect run_command("compile wave.gif --frame 10 --length 30 -o c").stdout
       .starts_with("picture    3x1, 10 ms a frame, repeating after 3 frames\n")
-    expect played_histories("c", 3, 1, 4)[0] == [1, 2, 3, 1]
+    expect play_as_ppm("c", 3, 1, 4)[0] == [1, 2, 3, 1]
     expect run_command("play c -o out.gif") == message(0, late_warning)
   })
 }
@@ -873,7 +803,7 @@ fn check_retiming(drawn: [Sketch], edit rng: Rng) {
     == lines + ["", "Every frame matches {original} exactly."]
 
   (width, height) = plain_size(drawn)
-  for pixel, colors in played_histories("c", width, height, 100) {
+  for pixel, colors in play_as_ppm("c", width, height, 100) {
     for frame, color in colors {
       expect color == drawn_at(retimed, pixel % width, pixel / width, frame * frame_time)
     }
@@ -897,7 +827,7 @@ test "with --repeat, no scene is too long or too tangled, and each is back at it
     timing = "--frame 40 --repeat {40 * frames}"
     result = run_command("{compile_command(drawn)} {timing} {limits} --protect 0,0,1,1")
     expect result.exit_code == 0 and not result.stdout.contains("at most")
-    played = played_histories("c", 5, 3, 2 * frames)
+    played = play_as_ppm("c", 5, 3, 2 * frames)
     expect played.all(colors => colors[..frames] == colors[frames..])
   })
 }
@@ -909,7 +839,7 @@ test "--repeat untangles a scene whose busiest frame can't be found" with scenar
     loops = "37.gif 41.gif 43.gif 47.gif 53.gif"
     expect run_command("compile {loops} --colors 9 --writes 1 --repeat {repeat} -o c").exit_code
       == 0
-    cartridge = rom.decode(read_file_bytes("c") else panic("it was written"))
+    cartridge = rom.decode(contents("c"))
     expect cartridge.program.schedules.all(ring => repeat % (100 * ring.size) == 0)
   })
 }
@@ -918,7 +848,7 @@ test "--repeat untangles a scene whose busiest frame can't be found" with scenar
 
 // Each pixel's color in a saved map, which has to be one frame of this size.
 fn map_colors(name: Str, width: Int, height: Int) -> List<Ink> {
-  map = Layer.from_gif(read_file_bytes(name) else panic("it was written"))
+  map = Layer.from_gif(contents(name))
   expect map.width == width and map.height == height and map.delays.size == 1
   map.history_of.map(id => map.histories[id][0])
 }
@@ -1055,7 +985,7 @@ test "the map never replaces its own cartridge" with scenarios {
     file_details.make_hard_link("c", "twin")
     expect run_command("compile lamp.gif -o c --map twin")
       == message(2, "-o and --map both name twin")
-    expect rom.decode(read_file_bytes("c") else panic("it was written")).width == 3
+    expect rom.decode(contents("c")).width == 3
   })
 }
 
@@ -1072,7 +1002,7 @@ test "a compile can be run again, but a different map is kept" with scenarios {
   with_tool(() => {
     command = "{compile_grays()} --colors 1 --map map.gif"
     first = run_command("{command} --protect 0,0,1,1")
-    (map, cartridge) = (read_file_bytes("map.gif"), read_file_bytes("row.cart"))
+    (map, cartridge) = (contents("map.gif"), contents("row.cart"))
     write_file("row.cart", "")
     expect first.exit_code == 0 and run_command("{command} --protect 0,0,1,1") == first
     expect run_command("{command} --protect 4,0,1,1") == taken("map.gif")
@@ -1080,7 +1010,7 @@ test "a compile can be run again, but a different map is kept" with scenarios {
     expect read_file_bytes("map.gif") == map and read_file_bytes("row.cart") == cartridge
 
     // This edit leaves the file's size as it was.
-    edited = (map else panic("it was written")).replace([0xFF, 0xFF, 0], [0, 0, 0])
+    edited = map.replace([0xFF, 0xFF, 0], [0, 0, 0])
     write_file("map.gif", edited)
     expect run_command("{command} --protect 0,0,1,1") == taken("map.gif")
     expect read_file_bytes("map.gif") == edited
@@ -1143,7 +1073,7 @@ test "a random scene's map says how it plays, and changes nothing else" (seed: u
     expect without.exit_code == 0 and run_command("{command} --map m") == without
     expect read_file_bytes("c") == cartridge
 
-    played = played_histories("c", width, height, random_loop_time / frame_time + 1)
+    played = play_as_ppm("c", width, height, random_loop_time / frame_time + 1)
     for pixel, color in map_colors("m", width, height) {
       original = List.filled_by(played[pixel].size, frame => {
         drawn_at(retimed, pixel % width, pixel / width, frame * frame_time)

@@ -49,6 +49,11 @@ pub fn row(histories: [List<Ink>], left: u16 = 0) -> Sketch {
   Sketch { left, width: histories.size, delays: frames.map(_ => 10), frames }
 }
 
+// One frame, whose inks are given row by row.
+pub fn still(width: Int, take inks: List<Ink>) -> Sketch {
+  Sketch { width, delays: [10], frames: [inks] }
+}
+
 // They all repeat within this many hundredths of a second.
 pub const random_loop_time = 144
 
