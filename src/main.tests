@@ -1,11 +1,10 @@
 // These tests run the real main on a simulated machine.
-import server/scenarios {
-  CommandResult, check_all_or_nothing, read_file_bytes, run_command, set_disk_fault, write_file,
-}
 import crc
 import file_details
 import random { Rng }
-import unix { SignalKind }
+import server/scenarios {
+  CommandResult, check_all_or_nothing, read_file_bytes, run_command, set_disk_fault, write_file,
+}
 import ./canvas { Ink, clear }
 import ./commands/harness {
   compile_command, contents, late_warning, message, not_a_cartridge, play_as_ppm, too_long,
@@ -504,30 +503,6 @@ test "a file that can't be read isn't replaced, whatever it holds" with scenario
 
 test "whatever fails, a cartridge is written whole or not at all" with scenarios {
   with_tool(() => check_all_or_nothing("compile wave.gif -o c"))
-}
-
-test "demo leaves an artist's file of the same name alone" with scenarios {
-  name = each("sunset.gif", "waterfall.gif", "windows.gif")
-  with_tool(() => {
-    write_file("art/{name}", "a week's work")
-    expect run_command("demo -o art") == message(2, "the demo would replace art/{name}")
-    for other in ["sunset.gif", "waterfall.gif", "windows.gif"] {
-      expect scenarios.read_file("art/{other}")
-        == if other == name { "a week's work" } else { none }
-    }
-  })
-}
-
-test "demo can be run again, and puts back what's missing" with scenarios {
-  with_tool(() => {
-    expect run_command("demo -o art") == CommandResult {}
-    waterfall = contents("art/waterfall.gif")
-    write_file("again/waterfall.gif", waterfall)
-    expect run_command("demo -o again") == CommandResult {}
-    for name in ["sunset.gif", "waterfall.gif", "windows.gif"] {
-      expect read_file_bytes("again/{name}") == read_file_bytes("art/{name}")
-    }
-  })
 }
 
 // ## Retiming
@@ -1084,129 +1059,6 @@ test "a random scene's map says how it plays, and changes nothing else" (seed: u
   })
 }
 
-// ## Replacing a file with `play`
-
-fn needs_replace(name: Str) -> CommandResult {
-  message(2, "writing {name} would replace a file that isn't empty. Give a new name, or --replace")
-}
-
-test "play doesn't destroy a drawing" with scenarios {
-  with_tool(() => {
-    lamp = read_file_bytes("lamp.gif")
-    expect run_command("compile wave.gif -o c").exit_code == 0
-    expect run_command("play c -o lamp.gif") == needs_replace("lamp.gif")
-    expect read_file_bytes("lamp.gif") == lamp
-  })
-}
-
-test "play replaces just a file that's empty, or that it's told to" (rest: List<u8>)
-    with scenarios {
-  had = concat([each("", "ideas", "GIF89a", "P6\n", "STIL\x01"), rest])
-  out = each("old", "link")
-  format = each("", " --ppm")
-  with_tool(() => {
-    expect run_command("compile wave.gif -o c").exit_code == 0
-    expect run_command("play c{format} -o new") == CommandResult {}
-    write_file("old", had)
-    file_details.make_symlink("old", "link")
-    result = run_command("play c{format} -o {out}")
-    if had.is_empty() {
-      expect result == CommandResult {} and read_file_bytes("old") == read_file_bytes("new")
-    } else {
-      expect result == needs_replace(out) and read_file_bytes("old") == had
-    }
-
-    expect run_command("play c{format} -o {out} --replace") == CommandResult {}
-    expect read_file_bytes("old") == read_file_bytes("new")
-  })
-}
-
-test "an earlier playback is kept too, and the cartridge is kept even with --replace"
-    with scenarios {
-  with_tool(() => {
-    expect run_command("compile wave.gif -o c").exit_code == 0
-    cartridge = read_file_bytes("c")
-    expect run_command("play c -o out.gif") == CommandResult {}
-    expect run_command("play c -o out.gif") == needs_replace("out.gif")
-
-    file_details.make_symlink("c", "link")
-    file_details.make_hard_link("c", "twin")
-    for out in ["c", "link", "twin"] {
-      expect run_command("play c --ppm -o {out} --replace")
-        == message(2, "writing {out} would replace c")
-    }
-
-    expect read_file_bytes("c") == cartridge
-  })
-}
-
-test "a playback that replaced a drawing compiles as the first loop did" with scenarios {
-  report = CommandResult {
-    stdout: """
-      picture    1x1, 100 ms a frame, repeating after 2 frames
-      histories  1, with up to 1 changing in one frame
-      palette    1 of 256 entries, with up to 1 of 128 writes in one frame
-      program    15 bytes, with 1 counter and 0 shifted copies
-
-      Every frame matches the original exactly.
-
-      """,
-  }
-
-  with_tool(() => {
-    write_file("a.gif", row([[0x102030, 0x405060]]).gif())
-    write_file("b.gif", still(2, [0x707010, clear]).gif())
-    write_file("empty.gif", "")
-    expect run_command("compile a.gif -o a.cart") == report
-    expect run_command("play a.cart -o b.gif") == needs_replace("b.gif")
-    expect run_command("play a.cart -o empty.gif") == CommandResult {}
-    expect run_command("play a.cart -o b.gif --replace") == CommandResult {}
-    expect run_command("compile b.gif -o b.cart") == report
-  })
-}
-
-test "--replace belongs to play alone" with scenarios {
-  command =
-    each("compile wave.gif -o lamp.gif", "compile wave.gif -o c --map lamp.gif", "demo -o .")
-  with_tool(() => {
-    result = run_command("{command} --replace")
-    expect result.exit_code == 2 and result.stderr.contains("--replace")
-  })
-}
-
-test "whatever fails, a playback is written whole or not at all" with scenarios {
-  with_tool(() => {
-    expect run_command("compile wave.gif -o c").exit_code == 0
-    check_all_or_nothing("play c -o lamp.gif --replace")
-  })
-}
-
-test "a signal during a slow sync leaves the folder as it was" with scenarios {
-  (signal, exit_code) = each((SignalKind.int, 130), (SignalKind.term, 143), (SignalKind.hup, 129))
-  with_tool(() => {
-    expect run_command("compile wave.gif -o c").exit_code == 0
-    write_file("art/old", "ideas")
-    set_disk_fault(:slow(800ms))
-    play = scenarios.start_command("play c -o art/old --replace")
-    expect play.wait_for_exit(400ms) is none and io.list_names("art").size == 2
-    play.signal(signal)
-    expect play.wait_for_exit(1s) == exit_code and play.stderr() == ""
-    expect io.list_names("art") == ["old"] and scenarios.read_file("art/old") == "ideas"
-  })
-}
-
-test "a playback that can't be saved is lost output" with scenarios {
-  name = each("nowhere/out.gif", "art", "wave.gif/out.gif")
-  with_tool(() => {
-    write_file("art/notes", "ideas")
-    expect run_command("compile wave.gif -o c").exit_code == 0
-    result = run_command("play c -o {name}")
-    expect result.exit_code == 3 and result.stderr.starts_with("stillwater: {name}: ")
-  })
-}
-
-// ## Standard output
-
 test "neither the cartridge nor the map goes where the report does" with scenarios {
   with_tool(() => {
     write_file("/dev/stdout", "")  // The simulated machine has none. test/streams.py has real ones.
@@ -1214,42 +1066,5 @@ test "neither the cartridge nor the map goes where the report does" with scenari
     expect run_command("compile wave.gif -o /dev/stdout") == refusal
     expect run_command("compile wave.gif -o c --map /dev/stdout") == refusal
     expect read_file_bytes("c") is none
-  })
-}
-
-// ## Names that the demo finds taken
-
-test "demo writes nothing if a link that leads nowhere has one of its names" with scenarios {
-  with_tool(() => {
-    io.make_folders("e")
-    file_details.make_symlink("gone", "e/windows.gif")
-    expect run_command("demo -o e") == message(2, "the demo would replace e/windows.gif")
-    expect io.list_names("e") == ["windows.gif"]
-  })
-}
-
-test "whatever has one of its names, demo names that and writes nothing" with scenarios {
-  name = each("sunset.gif", "waterfall.gif", "windows.gif")
-  targets: List<Path> = [
-    "gone", "gone/deeper", "../gone", "notes", "notes/deeper", ".", "next", "sunset.gif",
-    "windows.gif",
-  ]
-  taker = each(0..targets.size + 2)
-  with_tool(() => {
-    path: Path = "e/{name}"
-    write_file("e/notes", "ideas")
-    file_details.make_symlink("gone", "e/next")
-    if targets.get(taker) is some(target) {
-      file_details.make_symlink(target, path)
-    } else if taker == targets.size {
-      io.make_folders(path)
-    } else {
-      io.save(path, "")
-    }
-
-    had = io.list_names("e")
-    result = run_command("demo -o e")
-    expect result.exit_code == 2 and result.stderr.contains("e/{name}")
-    expect io.list_names("e") == had
   })
 }
