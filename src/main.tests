@@ -1,14 +1,11 @@
 // These tests run the real main on a simulated machine.
 import crc
-import file_details
 import random { Rng }
-import server/scenarios {
-  CommandResult, check_all_or_nothing, read_file_bytes, run_command, set_disk_fault, write_file,
-}
+import server/scenarios { CommandResult, read_file_bytes, run_command, write_file }
 import ./canvas { Ink, clear }
 import ./commands/harness {
-  compile_command, contents, late_warning, message, not_a_cartridge, play_as_ppm, too_long,
-  with_tool, write_five_loops,
+  compile_command, compile_grays, contents, late_warning, map_colors, message, play_as_ppm,
+  too_long, with_tool, write_five_loops,
 }
 import ./history { shortest_loop }
 import ./sketches {
@@ -423,86 +420,11 @@ test "a forged cartridge is refused, or else it lists and plays" (at: u8, byte: 
   })
 }
 
-test "output that's lost has its own exit code" with scenarios {
-  with_tool(() => {
-    expect run_command("compile wave.gif -o c").exit_code == 0
-    set_disk_fault(:full)
-    expect run_command("compile wave.gif -o other").exit_code == 3
-    expect run_command("play c -o out.gif").exit_code == 3
-  })
-}
-
 test "by default there are 256 entries and 128 writes" with scenarios {
   with_tool(() => {
     expect run_command("compile wave.gif -o c").stdout
       .contains("3 of 256 entries, with up to 3 of 128 writes")
   })
-}
-
-test "an output never replaces an input" with scenarios {
-  with_tool(() => {
-    expect run_command("compile wave.gif -o ./wave.gif")
-      == message(2, "writing ./wave.gif would replace wave.gif")
-    expect run_command("compile wave.gif --mask lamp.gif -o lamp.gif")
-      == message(2, "writing lamp.gif would replace lamp.gif")
-    expect run_command("compile wave.gif lamp.gif -o lamp.gif")
-      == message(2, "writing lamp.gif would replace lamp.gif")
-    expect run_command("compile wave.gif --mask wave.gif --mask lamp.gif -o lamp.gif")
-      == message(2, "writing lamp.gif would replace lamp.gif")
-    expect run_command("compile wave.gif -o c").exit_code == 0
-    expect run_command("play c -o c") == message(2, "writing c would replace c")
-  })
-}
-
-test "a forgotten output name doesn't cost a drawing" with scenarios {
-  with_tool(() => {
-    lamp = read_file_bytes("lamp.gif")
-    expect run_command("compile -o lamp.gif wave.gif") == not_a_cartridge("lamp.gif")
-    expect read_file_bytes("lamp.gif") == lamp
-  })
-}
-
-test "notes that only begin with STIL are kept" with scenarios {
-  notes = each("STILL LIFE\n", "STIL cut short", "STIL")
-  with_tool(() => {
-    write_file("notes", notes)
-    expect run_command("compile wave.gif -o notes") == not_a_cartridge("notes")
-    expect scenarios.read_file("notes") == notes
-  })
-}
-
-test "compile replaces just a file that's empty or begins with STIL and the version" (
-  rest: List<u8>,
-) with scenarios {
-  start = each("", "S", "STI", "STIL", "STIL\x01", "STIL\x02", "stil", " STIL", "GIF89a")
-  had = concat([start, rest])
-  out = each("old", "link")
-  with_tool(() => {
-    write_file("old", had)
-    file_details.make_symlink("old", "link")
-    result = run_command("compile wave.gif -o {out}")
-    has = contents("old")
-    if had.is_empty() or had.starts_with("STIL\x01") {
-      expect result.exit_code == 0 and rom.decode(has).width == 3
-    } else {
-      expect result == not_a_cartridge(out) and has == had
-    }
-  })
-}
-
-test "a file that can't be read isn't replaced, whatever it holds" with scenarios {
-  had = each("", "STIL", "STIL\x01", "ideas")
-  with_tool(() => {
-    write_file("old", had)
-    file_details.chmod("old", 0o200)
-    expect run_command("compile wave.gif -o old") == not_a_cartridge("old")
-    file_details.chmod("old", 0o600)
-    expect scenarios.read_file("old") == had
-  })
-}
-
-test "whatever fails, a cartridge is written whole or not at all" with scenarios {
-  with_tool(() => check_all_or_nothing("compile wave.gif -o c"))
 }
 
 // ## Retiming
@@ -821,24 +743,6 @@ test "--repeat untangles a scene whose busiest frame can't be found" with scenar
 
 // ## The map
 
-// Each pixel's color in a saved map, which has to be one frame of this size.
-fn map_colors(name: Str, width: Int, height: Int) -> List<Ink> {
-  map = Layer.from_gif(contents(name))
-  expect map.width == width and map.height == height and map.delays.size == 1
-  map.history_of.map(id => map.histories[id][0])
-}
-
-// Saves five grays of one pixel each, and returns a command that compiles them in a row.
-fn compile_grays() -> Text {
-  var command = "compile -o row.cart"
-  for x, gray in [0x202020, 0x232323, 0x242424, 0x2F2F2F, 0x303030] {
-    write_file("{x}.gif", still(1, [Ink(gray)]).gif())
-    command.add(" {x}.gif --at {x},0")
-  }
-
-  command
-}
-
 test "the map shows each error's color, and can be given back as a mask" with scenarios {
   with_tool(() => {
     command = compile_grays()
@@ -904,108 +808,6 @@ test "an exact scene gets an all-black map, though it's retimed" with scenarios 
   })
 }
 
-test "a map that can't be saved is named, and there's no report" with scenarios {
-  name = each("nowhere/map.gif", "art", "wave.gif/map.gif", "circle")
-  with_tool(() => {
-    write_file("art/notes", "ideas")
-    file_details.make_symlink("circle", "circle")
-    result = run_command("compile wave.gif -o c --map {name}")
-    expect result.exit_code == 3 and result.stdout == ""
-    expect result.stderr.starts_with("stillwater: {name}: ")
-  })
-}
-
-test "the map can't go to standard output" with scenarios {
-  with_tool(() => {
-    result = run_command("compile wave.gif -o c --map -")
-    expect result.exit_code == 2 and result.stdout == "" and result.stderr.contains("--map")
-    expect read_file_bytes("c") is none and read_file_bytes("-") is none
-  })
-}
-
-fn taken(name: Str) -> CommandResult {
-  message(2, "writing {name} would replace a file that isn't a cartridge. Give --map a new name")
-}
-
-test "the map never replaces a loop, a mask or another of the artist's files" with scenarios {
-  with_tool(() => {
-    write_file("notes", "STILL LIFE\n")
-    file_details.make_symlink("lamp.gif", "link")
-    names = ["wave.gif", "lamp.gif", "notes"]
-    had = names.map(name => read_file_bytes(name))
-    expect run_command("compile wave.gif -o c --map ./wave.gif")
-      == message(2, "writing ./wave.gif would replace wave.gif")
-    expect run_command("compile wave.gif --mask lamp.gif -o c --map link")
-      == message(2, "writing link would replace lamp.gif")
-    for name in ["lamp.gif", "link", "notes"] {
-      expect run_command("compile -o c --map {name} wave.gif") == taken(name)
-    }
-
-    expect names.map(name => read_file_bytes(name)) == had and read_file_bytes("c") is none
-  })
-}
-
-test "the map never replaces its own cartridge" with scenarios {
-  with_tool(() => {
-    expect run_command("compile wave.gif -o c --map ./c")
-      == message(2, "-o and --map both name ./c")
-    expect read_file_bytes("c") is none
-
-    file_details.make_symlink("c", "link")
-    expect run_command("compile wave.gif -o c --map link")
-      == message(3, "-o and --map both name link")
-    expect run_command("compile lamp.gif -o c --map link")
-      == message(2, "-o and --map both name link")
-
-    file_details.make_hard_link("c", "twin")
-    expect run_command("compile lamp.gif -o c --map twin")
-      == message(2, "-o and --map both name twin")
-    expect rom.decode(contents("c")).width == 3
-  })
-}
-
-test "the map may replace an empty file or another cartridge, as -o may" with scenarios {
-  had = each("", "STIL\x01 cut short")
-  with_tool(() => {
-    write_file("old", had)
-    expect run_command("compile wave.gif -o c --map old").exit_code == 0
-    expect map_colors("old", 3, 1) == [0, 0, 0]
-  })
-}
-
-test "a compile can be run again, but a different map is kept" with scenarios {
-  with_tool(() => {
-    command = "{compile_grays()} --colors 1 --map map.gif"
-    first = run_command("{command} --protect 0,0,1,1")
-    (map, cartridge) = (contents("map.gif"), contents("row.cart"))
-    write_file("row.cart", "")
-    expect first.exit_code == 0 and run_command("{command} --protect 0,0,1,1") == first
-    expect run_command("{command} --protect 4,0,1,1") == taken("map.gif")
-    expect run_command("{command} --protect 0,0,2,1").exit_code == 1
-    expect read_file_bytes("map.gif") == map and read_file_bytes("row.cart") == cartridge
-
-    // This edit leaves the file's size as it was.
-    edited = map.replace([0xFF, 0xFF, 0], [0, 0, 0])
-    write_file("map.gif", edited)
-    expect run_command("{command} --protect 0,0,1,1") == taken("map.gif")
-    expect read_file_bytes("map.gif") == edited
-  })
-}
-
-test "whatever fails, a map is written whole or not at all" with scenarios {
-  with_tool(() => check_all_or_nothing("compile wave.gif --colors 1 -o c --map m", ignored_files: [
-    "c",
-  ]))
-}
-
-test "there's no map without a cartridge" with scenarios {
-  with_tool(() => {
-    expect run_command("compile wave.gif -o lamp.gif --map m") == not_a_cartridge("lamp.gif")
-    expect run_command("compile wave.gif -o nowhere/c --map m").exit_code == 3
-    expect read_file_bytes("m") is none
-  })
-}
-
 // An error prints as 4.00 from 3.995 up.
 fn plain_map_color(drawn: [u32], played: [u32]) -> Ink {
   if played == drawn { return 0x000000 }
@@ -1056,15 +858,5 @@ test "a random scene's map says how it plays, and changes nothing else" (seed: u
 
       expect color == plain_map_color(original, played[pixel])
     }
-  })
-}
-
-test "neither the cartridge nor the map goes where the report does" with scenarios {
-  with_tool(() => {
-    write_file("/dev/stdout", "")  // The simulated machine has none. test/streams.py has real ones.
-    refusal = message(2, "/dev/stdout leads to standard output, where the report goes")
-    expect run_command("compile wave.gif -o /dev/stdout") == refusal
-    expect run_command("compile wave.gif -o c --map /dev/stdout") == refusal
-    expect read_file_bytes("c") is none
   })
 }

@@ -1,8 +1,9 @@
 // What the tests of the commands share. They run the real main on a simulated machine.
 import server/scenarios { CommandResult, read_file_bytes, run_command, write_file }
 import ../canvas { Ink, clear }
+import ../layer { Layer }
 import ../main
-import ../sketches { Sketch, row }
+import ../sketches { Sketch, row, still }
 
 // ## Setting up
 
@@ -21,6 +22,17 @@ pub fn compile_command(drawn: [Sketch]) -> Text {
   for n, sketch in drawn {
     write_file("{n}.gif", sketch.gif())
     command.add(" {n}.gif --at {sketch.left},{sketch.top}")
+  }
+
+  command
+}
+
+// Saves five grays of one pixel each, and returns a command that compiles them in a row.
+pub fn compile_grays() -> Text {
+  var command = "compile -o row.cart"
+  for x, gray in [0x202020, 0x232323, 0x242424, 0x2F2F2F, 0x303030] {
+    write_file("{x}.gif", still(1, [Ink(gray)]).gif())
+    command.add(" {x}.gif --at {x},0")
   }
 
   command
@@ -62,6 +74,13 @@ pub fn play_as_ppm(cartridge: Str, width: Int, height: Int, frames: Int) -> List
     at = header.size + 3 * pixel
     pictures.map(bytes => u32(bytes[at]) * 0x1_0000 + u32(bytes[at + 1]) * 0x100 + bytes[at + 2])
   })
+}
+
+// Each pixel's color in a saved map, which has to be one frame of this size.
+pub fn map_colors(name: Str, width: Int, height: Int) -> List<Ink> {
+  map = Layer.from_gif(contents(name))
+  expect map.width == width and map.height == height and map.delays.size == 1
+  map.history_of.map(id => map.histories[id][0])
 }
 
 // ## Messages
