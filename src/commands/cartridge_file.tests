@@ -21,6 +21,15 @@ test "notes that only begin with STIL are kept" with scenarios {
   })
 }
 
+test "a damaged cartridge is replaced" with scenarios {
+  with_tool(() => {
+    write_file("old.cart", "STIL\x01 cut short")
+    result = run_command("compile wave.gif -o old.cart")
+    expect result.exit_code == 0 and result == run_command("compile wave.gif -o new.cart")
+    expect contents("old.cart") == contents("new.cart")
+  })
+}
+
 test "compile replaces just a file that's empty or begins with STIL and the version" (
   rest: List<u8>,
 ) with scenarios {

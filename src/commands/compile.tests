@@ -1,4 +1,4 @@
-// The console's limits, and what `compile` says of a scene that's past them.
+// The picture's and the palette's limits, and what `compile` says of a scene that's past them.
 import random
 import server/scenarios { CommandResult, read_file_bytes, run_command, write_file }
 import ../canvas { Ink, clear }
@@ -14,13 +14,28 @@ test "by default there are 256 entries and 128 writes" with scenarios {
   })
 }
 
-test "a scene that's past the console's limits is refused" with scenarios {
+test "a misused --at or --colors is refused" with scenarios {
+  with_tool(() => {
+    expect run_command("compile wave.gif lamp.gif --at 1,1 -o c")
+      == message(2, "give --at once for each loop, or not at all")
+    expect run_command("compile wave.gif --at 1 -o c").exit_code == 2
+    expect run_command("compile wave.gif --colors 257 -o c").exit_code == 2
+    expect read_file_bytes("c") is none
+  })
+}
+
+test "a scene that's larger than the console's picture is refused" with scenarios {
   with_tool(() => {
     expect run_command("compile wave.gif --at 0,4096 -o c") == message(
       1,
       "the loops reach past the console's largest picture, which is 4096 pixels a side",
     )
+    expect read_file_bytes("c") is none
+  })
+}
 
+test "a scene that may not fit is refused if its busiest frame can't be found" with scenarios {
+  with_tool(() => {
     // Each pixel blinks with two of four loops.
     var command = "compile -o c"
     for (period, pixels) in [(107, "###..."), (109, "#..##."), (113, ".#.#.#"), (127, "..#.##")] {

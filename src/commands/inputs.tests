@@ -5,7 +5,7 @@ import ../rom
 import ../sketches { row }
 import ./harness { contents, message, with_tool }
 
-test "bad input is refused" with scenarios {
+test "a loop or a mask that isn't a whole GIF is refused" with scenarios {
   with_tool(() => {
     write_file("text", "hello")
     expect run_command("compile x -o c") == message(2, "x: no such file or folder")
@@ -14,11 +14,13 @@ test "bad input is refused" with scenarios {
     expect run_command("compile cut.gif -o c") == message(2, "cut.gif: the GIF is cut short")
     expect run_command("compile wave.gif --mask cut.gif -o c")
       == message(2, "cut.gif: the GIF is cut short")
+    expect read_file_bytes("c") is none
+  })
+}
+
+test "a file that isn't a cartridge isn't played" with scenarios {
+  with_tool(() => {
     expect run_command("play wave.gif -o c") == message(2, "wave.gif: it isn't a cartridge")
-    expect run_command("compile wave.gif lamp.gif --at 1,1 -o c")
-      == message(2, "give --at once for each loop, or not at all")
-    expect run_command("compile wave.gif --at 1 -o c").exit_code == 2
-    expect run_command("compile wave.gif --colors 257 -o c").exit_code == 2
     expect read_file_bytes("c") is none
   })
 }

@@ -8,7 +8,7 @@ import ../sketches {
 }
 import ./harness { compile_command, compile_grays, map_colors, message, play_as_ppm, with_tool }
 
-test "the map shows each error's color, and can be given back as a mask" with scenarios {
+test "the map shows each error's color" with scenarios {
   with_tool(() => {
     command = compile_grays()
     expect run_command("{command} --colors 1 --protect 0,0,1,1 --map map.gif") == CommandResult {
@@ -30,6 +30,13 @@ test "the map shows each error's color, and can be given back as a mask" with sc
     }
 
     expect map_colors("map.gif", 5, 1) == [0x000000, 0x0000FF, 0xFFFF00, 0xFFFF00, 0xFF0000]
+  })
+}
+
+test "the map is a loop like any other" with scenarios {
+  with_tool(() => {
+    expect run_command("{compile_grays()} --colors 1 --protect 0,0,1,1 --map map.gif").exit_code
+      == 0
     expect run_command("compile map.gif -o map.cart") == CommandResult {
       stdout: """
         picture    5x1, 100 ms a frame, repeating after 1 frame
@@ -44,6 +51,13 @@ test "the map shows each error's color, and can be given back as a mask" with sc
 
     expect run_command("list map.cart").stdout
       == "000 still #000000\n001 still #0000ff\n002 still #ffff00\n003 still #ff0000\n"
+  })
+}
+
+test "the map can be given back as a mask" with scenarios {
+  with_tool(() => {
+    command = compile_grays()
+    expect run_command("{command} --colors 1 --protect 0,0,1,1 --map map.gif").exit_code == 0
     expect run_command("{command} --colors 3 --mask map.gif --map second.gif")
       == message(1, "the protected areas alone need 4 entries, and 0 writes in one frame")
     expect run_command("compile second.gif -o second.cart")

@@ -80,14 +80,20 @@ test "a picture can last for longer than a GIF's longest delay" with scenarios {
   })
 }
 
-test "play warns when it can't show what the cartridge asks for" with scenarios {
+test "play warns when a program overruns its budget" with scenarios {
   with_tool(() => {
     expect run_command("compile wave.gif -o c").exit_code == 0
     wave = rom.decode(contents("c"))
     write_file("c", rom.encode(Cartridge { ..wave, write_budget: 1 }))
     expect run_command("play c --frames 2 -o out.gif")
       == message(0, "the program overran its budget, and 2 writes came late")
+  })
+}
 
+test "play warns when a GIF can't keep up with the console" with scenarios {
+  with_tool(() => {
+    expect run_command("compile wave.gif -o c").exit_code == 0
+    wave = rom.decode(contents("c"))
     write_file("c", rom.encode(Cartridge { ..wave, frame_time: 1 }))
     expect run_command("play c -o fast.gif") == message(0, late_warning)
   })

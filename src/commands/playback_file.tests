@@ -44,14 +44,19 @@ test "play replaces just a file that's empty, or that it's told to" (rest: List<
   })
 }
 
-test "an earlier playback is kept too, and the cartridge is kept even with --replace"
-    with scenarios {
+test "an earlier playback is kept too" with scenarios {
+  with_tool(() => {
+    expect run_command("compile wave.gif -o c").exit_code == 0
+    expect run_command("play c -o out.gif") == CommandResult {}
+    expect run_command("play c -o out.gif") == needs_replace("out.gif")
+  })
+}
+
+test "the cartridge is kept, even with --replace" with scenarios {
   with_tool(() => {
     expect run_command("compile wave.gif -o c").exit_code == 0
     cartridge = read_file_bytes("c")
     expect run_command("play c -o out.gif") == CommandResult {}
-    expect run_command("play c -o out.gif") == needs_replace("out.gif")
-
     file_details.make_symlink("c", "link")
     file_details.make_hard_link("c", "twin")
     for out in ["c", "link", "twin"] {

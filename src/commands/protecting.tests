@@ -31,12 +31,11 @@ test "each mark counts, and just where it is" with scenarios {
   })
 }
 
-test "the dimmest mark is a mark, and a damaged cartridge is replaced" with scenarios {
+test "the dimmest mark is a mark" with scenarios {
   with_tool(() => {
     write_file("a.gif", row([[0x7A3030, 0x307A30]]).gif())
     write_file("dim.gif", row([[0, 1]]).gif())
-    write_file("old.cart", "STIL\x01 cut short")
-    expect run_command("compile a.gif --mask dim.gif -o old.cart") == CommandResult {
+    expect run_command("compile a.gif --mask dim.gif -o c") == CommandResult {
       stdout: """
         picture    1x1, 100 ms a frame, repeating after 2 frames
         histories  1, with up to 1 changing in one frame

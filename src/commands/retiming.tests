@@ -104,6 +104,14 @@ test "a length that isn't allowed is refused, for the first loop that has one" w
       "lamp.gif: a length of 100 ms is too short for its 2 frames, which need at least 100 ms each",
     )
 
+    expect scenarios.read_file("c") == ""
+  })
+}
+
+test "--length is given for each loop, or not at all" with scenarios {
+  with_tool(() => {
+    write_file("c", "")
+    command = "compile wave.gif lamp.gif -o c"
     for lengths in ["--length auto", "--length 300 --length 200 --length 300"] {
       expect run_command("{command} {lengths}")
         == message(2, "give --length once for each loop, or not at all")
@@ -153,7 +161,12 @@ test "a still picture is never retimed, and its length is ignored" with scenario
 
           """,
       }
+  })
+}
 
+test "the report gives a frame of 10 ms as it is" with scenarios {
+  with_tool(() => {
+    write_file("lamp.gif", row([[0x100000, 0x002000, 0x000030]]).gif())
     expect run_command("compile lamp.gif --frame 10 --length 30 -o c") == CommandResult {
       stdout: """
         picture    1x1, 10 ms a frame, repeating after 3 frames
@@ -166,7 +179,13 @@ test "a still picture is never retimed, and its length is ignored" with scenario
 
         """,
     }
+  })
+}
 
+test "a repeat that's too short for a loop's frames is refused" with scenarios {
+  with_tool(() => {
+    write_file("sky.gif", still(2, [clear, 0x404040]).gif())
+    write_file("lamp.gif", row([[0x100000, 0x002000, 0x000030]]).gif())
     expect run_command("compile sky.gif lamp.gif --repeat 200 -o d") == message(
       2,
       "lamp.gif: a repeat of 200 ms is too short for its 3 frames, which need at least 100 ms each",
@@ -186,12 +205,15 @@ test "a repeat has to be a whole number of frames, whatever the lengths are" wit
   })
 }
 
-test "the demo can be retimed" with scenarios {
+// Saves the demo's loops, and returns a command that compiles them.
+fn compile_demo() -> Text {
+  expect run_command("demo -o .") == CommandResult {}
+  "compile sunset.gif waterfall.gif windows.gif"
+}
+
+test "a longer frame slows down the demo's quick loops" with scenarios {
   with_tool(() => {
-    expect run_command("demo -o .") == CommandResult {}
-    write_file("old.cart", "STIL\x01 cut short")
-    command = "compile sunset.gif waterfall.gif windows.gif"
-    expect run_command("{command} --frame 200 -o old.cart") == CommandResult {
+    expect run_command("{compile_demo()} --frame 200 -o c") == CommandResult {
       stdout: """
         picture    320x200, 200 ms a frame, repeating after 120 frames
         histories  76, with up to 74 changing in one frame
@@ -204,7 +226,12 @@ test "the demo can be retimed" with scenarios {
 
         """,
     }
+  })
+}
 
+test "the demo's waterfall can have any length that divides the repeat" with scenarios {
+  with_tool(() => {
+    command = compile_demo()
     timing = "--frame 50 --repeat 12000 --length auto --length 600 --length auto"
     expect run_command("{command} {timing} -o c") == CommandResult {
       stdout: """
@@ -222,7 +249,12 @@ test "the demo can be retimed" with scenarios {
     expect run_command("{command} --repeat 12000 --length auto --length 900 --length auto -o d")
       == message(2, "waterfall.gif: a length of 900 ms doesn't divide the repeat of 12,000 ms")
     expect read_file_bytes("d") is none
+  })
+}
 
+test "rain over the demo compiles once it's retimed" with scenarios {
+  with_tool(() => {
+    command = compile_demo()
     drops = row([List.filled_by(13, frame => Ink(if frame == 0 { 0xFFFFFF } else { clear }))])
     write_file("rain.gif", Sketch { ..drops, delays: [7; 13] }.gif())
     expect run_command("{command} rain.gif -o d")
