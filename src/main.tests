@@ -2,7 +2,9 @@
 import random { Rng }
 import server/scenarios { CommandResult, read_file_bytes, run_command, write_file }
 import ./canvas { Ink, clear }
-import ./commands/harness { compile_command, contents, message, play_as_ppm, with_tool }
+import ./commands/harness {
+  compile_command, compile_phases, contents, message, play_as_ppm, with_tool,
+}
 import ./sketches {
   Sketch, drawn_histories, plain_frame_time, plain_needs, plain_size, random_sketches,
 }
@@ -24,6 +26,30 @@ test "two loops compile, and play until they line up again" with scenarios {
     expect played.delays == [10; 6]
     expect played.history_of.map(id => played.histories[id])
       == [[1, 2, 3, 1, 2, 3], [0xFF0000, 3, 0xFF0000, 2, 0xFF0000, 1], [3, 1, 2, 3, 1, 2]]
+  })
+}
+
+test "two phases of one loop share a ring" with scenarios {
+  with_tool(() => {
+    expect run_command("{compile_phases()} -o c") == CommandResult {
+      stdout: """
+        picture    2x1, 100 ms a frame, repeating after 3 frames
+        histories  2, with up to 2 changing in one frame
+        palette    2 of 256 entries, with up to 2 of 128 writes in one frame
+        program    22 bytes, with 1 counter and 1 shifted copy
+
+        Every frame matches the original exactly.
+
+        """,
+    }
+
+    expect run_command("list c") == CommandResult {
+      stdout: "    ring of 3: #414141 #424242 #434343\n000   tap +0\n001   tap +1\n",
+    }
+
+    pictures = ["AAABBB", "BBBCCC", "CCCAAA", "AAABBB"].map(pixels => "P6\n2 1\n255\n{pixels}")
+    expect run_command("play c --ppm --frames 4 -o -")
+      == CommandResult { stdout: pictures.join("") }
   })
 }
 

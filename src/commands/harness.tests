@@ -27,6 +27,14 @@ pub fn compile_command(drawn: [Sketch]) -> Text {
   command
 }
 
+// Saves a.gif and b.gif, which are two phases of one pixel, and returns a command that compiles
+// them side by side.
+pub fn compile_phases() -> Text {
+  write_file("a.gif", row([[0x414141, 0x424242, 0x434343]]).gif())
+  write_file("b.gif", row([[0x424242, 0x434343, 0x414141]]).gif())
+  "compile a.gif b.gif --at 0,0 --at 1,0"
+}
+
 // Saves five grays of one pixel each, and returns a command that compiles them in a row.
 pub fn compile_grays() -> Text {
   var command = "compile -o row.cart"

@@ -1,6 +1,6 @@
 // Files that can't be read as a GIF or a cartridge.
 import crc
-import server/scenarios { read_file_bytes, run_command, write_file }
+import server/scenarios { CommandResult, read_file_bytes, run_command, write_file }
 import ../rom
 import ../sketches { row }
 import ./harness { contents, message, with_tool }
@@ -15,6 +15,27 @@ test "a loop or a mask that isn't a whole GIF is refused" with scenarios {
     expect run_command("compile wave.gif --mask cut.gif -o c")
       == message(2, "cut.gif: the GIF is cut short")
     expect read_file_bytes("c") is none
+  })
+}
+
+test "nothing outside a GIF's size, or after its end, is part of the loop" with scenarios {
+  with_tool(() => {
+    // The GIF is one pixel wide, and its second frame draws just to the right of that.
+    header = concat(["GIF89a", [1, 0, 1, 0, 0x80, 0, 0], "AAABBB"])
+    first: List<u8> = [',', 0, 0, 0, 0, 1, 0, 1, 0, 0, 2, 2, 0x44, 1, 0]
+    second: List<u8> = [',', 1, 0, 0, 0, 1, 0, 1, 0, 0, 2, 2, 0x4C, 1, 0]
+    write_file("odd.gif", concat([header, first, second, ";", row([[1, 2, 3]]).gif()]))
+    expect run_command("compile odd.gif -o c") == CommandResult {
+      stdout: """
+        picture    1x1, 100 ms a frame, repeating after 1 frame
+        histories  1, with up to 0 changing in one frame
+        palette    1 of 256 entries, with up to 0 of 128 writes in one frame
+        program    5 bytes, with 0 counters and 0 shifted copies
+
+        Every frame matches the original exactly.
+
+        """,
+    }
   })
 }
 

@@ -83,6 +83,13 @@ test "a compile can be run again, but a different map is kept" with scenarios {
   })
 }
 
+test "a missing loop is reported ahead of a file that the map can't replace" with scenarios {
+  with_tool(() => {
+    expect run_command("compile gone.gif -o c --map wave.gif")
+      == message(2, "gone.gif: no such file or folder")
+  })
+}
+
 test "a map that can't be saved is named, and there's no report" with scenarios {
   name = each("nowhere/map.gif", "art", "wave.gif/map.gif", "circle")
   with_tool(() => {

@@ -4,7 +4,7 @@ import server/scenarios { CommandResult, read_file_bytes, run_command, write_fil
 import ../canvas { Ink, clear }
 import ../sketches {
   Sketch, drawn_at, plain_retimed, plain_size, plain_squared_error, random_loop_time,
-  random_sketches, row,
+  random_sketches, row, still,
 }
 import ./harness { compile_command, compile_grays, map_colors, message, play_as_ppm, with_tool }
 
@@ -30,6 +30,31 @@ test "the map shows each error's color" with scenarios {
     }
 
     expect map_colors("map.gif", 5, 1) == [0x000000, 0x0000FF, 0xFFFF00, 0xFFFF00, 0xFF0000]
+  })
+}
+
+test "an error weighs red, green and blue as 3, 4 and 2" with scenarios {
+  with_tool(() => {
+    write_file("krgb.gif", still(4, [0x000000, 0x1C0000, 0x001C00, 0x00001C]).gif())
+    command = "compile krgb.gif --colors 1 --protect 0,0,1,1 -o c --map m"
+    expect run_command(command) == CommandResult {
+      stdout: """
+        picture    4x1, 100 ms a frame, repeating after 1 frame
+        histories  4, with up to 0 changing in one frame
+        palette    1 of 1 entries, with up to 0 of 128 writes in one frame
+        program    5 bytes, with 0 counters and 0 shifted copies
+
+        Approximated: 3 histories, in 3 of 4 pixels. No protected pixel is among them.
+
+        history at   pixels  error  within           shown as
+        2,0               1  18.67  2,0,1,1          entry 0, merged into the history at 0,0
+        1,0               1  16.17  1,0,1,1          entry 0, merged into the history at 0,0
+        3,0               1  13.20  3,0,1,1          entry 0, merged into the history at 0,0
+
+        """,
+    }
+
+    expect map_colors("m", 4, 1) == [0x000000, 0xFF0000, 0xFF0000, 0xFFFF00]
   })
 }
 

@@ -1,4 +1,5 @@
 // The rules that several outputs share.
+import file_details
 import server/scenarios { read_file_bytes, run_command, set_disk_fault, write_file }
 import ./harness { message, with_tool }
 
@@ -33,5 +34,22 @@ test "output that's lost has its own exit code" with scenarios {
     set_disk_fault(:full)
     expect run_command("compile wave.gif -o other").exit_code == 3
     expect run_command("play c -o out.gif").exit_code == 3
+  })
+}
+
+test "a name that can't be looked up is bad input, unless it's the map's" with scenarios {
+  (arguments, exit_code) = each(
+    ("wave.gif -o circle", 2),
+    ("wave.gif -o circle --map circle", 2),
+    ("wave.gif -o c --map circle", 3),
+    ("gone.gif -o c --map circle", 3),
+    ("circle -o c --map m", 2),
+  )
+
+  with_tool(() => {
+    file_details.make_symlink("circle", "circle")
+    result = run_command("compile {arguments}")
+    expect result.exit_code == exit_code and result.stderr.starts_with("stillwater: circle: ")
+    expect read_file_bytes("c") is none
   })
 }

@@ -2,7 +2,7 @@
 import server/scenarios { CommandResult, read_file_bytes, run_command, write_file }
 import ../canvas { clear }
 import ../sketches { row, still }
-import ./harness { message, play_as_ppm, with_tool }
+import ./harness { compile_phases, message, play_as_ppm, with_tool }
 
 test "the protected pixel keeps the only entry" with scenarios {
   mark = each("--protect 1,0,1,1", "--mask lamp.gif")
@@ -10,6 +10,25 @@ test "the protected pixel keeps the only entry" with scenarios {
     write_file("lamp.gif", row([[clear], [9], [clear]]).gif())
     expect run_command("compile wave.gif --colors 1 {mark} -o c").exit_code == 0
     expect run_command("list c").stdout == "    ring of 3: #000001 #000002 #000003\n000   tap +1\n"
+  })
+}
+
+test "the protected pixel keeps the only write" with scenarios {
+  with_tool(() => {
+    expect run_command("{compile_phases()} --writes 1 --protect 0,0,1,1 -o c") == CommandResult {
+      stdout: """
+        picture    2x1, 100 ms a frame, repeating after 3 frames
+        histories  2, with up to 2 changing in one frame
+        palette    2 of 256 entries, with up to 1 of 1 writes in one frame
+        program    23 bytes, with 1 counter and 0 shifted copies
+
+        Approximated: 1 history, in 1 of 2 pixels. No protected pixel is among them.
+
+        history at   pixels  error  within           shown as
+        1,0               1   0.82  1,0,1,1          entry 1, thinned to fewer writes
+
+        """,
+    }
   })
 }
 
@@ -46,6 +65,14 @@ test "the dimmest mark is a mark" with scenarios {
 
         """,
     }
+  })
+}
+
+test "black is a mark in a mask that has transparency" with scenarios {
+  with_tool(() => {
+    write_file("mask.gif", still(2, [0, clear]).gif())
+    expect run_command("{compile_phases()} --writes 0 --mask mask.gif -o c")
+      == message(1, "the protected areas alone need 1 entry, and 1 write in one frame")
   })
 }
 
