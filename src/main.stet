@@ -1,27 +1,20 @@
 // Runs the commands. This is the only module that touches files.
-part commands/inputs, commands/setup
+part commands/demo_files, commands/inputs, commands/play, commands/playback_file, commands/setup
 
 import cli
-import file_changes { Writer }
 import io
 import system { Disk }
-import tasks
 import unix { Terminal }
-import ./cartridge { Cartridge }
-import ./command_line { Command, Compile, FrameCount, Loops, Play }
+import ./command_line { Command, Compile, Loops }
 import ./compiler { Limits }
-import ./console { Machine }
-import ./demo
 import ./error_map
 import ./failure { Trouble, stop }
 import ./gif_writer
 import ./load
 import ./program { repeats_every }
 import ./promises
-import ./recorder
 import ./report
 import ./rom
-import ./stopping
 
 // These are the only ways that anything is written. Only `save`, `save_map` and `run_play` can
 // replace a file.
@@ -312,158 +305,6 @@ fn run_compile(loops: Loops, options: Compile) {
   if options.map is some(map) and new_map is some(gif) { save_map(map.path(), gif, options.out) }
 
   print(report.describe(scene, retimed, compiled, limits, options.all))
-}
-
-// Loops of unrelated lengths may take days to line up, and nobody wants that GIF by accident.
-const max_default_frames = 10_000
-
-// Whether it's a new name or an ordinary file, and not something that's written directly.
-fn is_saved_whole(path: Path) -> Bool {
-  claim if succeeds and not result { was_found_direct(path) }
-
-  not is_open_stream(path) and (io.stat(path)?.kind else :file) == :file
-}
-
-// It was an open stream, or something such as a pipe or a device, so writing to it replaces
-// nothing.
-spec fn was_found_direct(path: Path) -> Bool {
-  is_open_stream(path) returned true
-    or any io.stat(looked_at) returned some(found) { looked_at == path and found.kind != :file }
-}
-
-spec fn was_found_vacant(path: Path) -> Bool {
-  any io.stat(looked_at) returned found {
-    looked_at == path and (found is none or found?.size == 0)
-  }
-}
-
-// An earlier playback can't be told from a drawing, so what the file holds makes no difference.
-fn refuse_unless_vacant(path: Path) {
-  claim if succeeds { was_found_vacant(path) }
-
-  found = io.stat(path) catch e { stop(:bad_input, e.unquoted()) }
-  if found is some(file) and file.size != 0 {
-    stop(
-      :bad_input,
-      "writing {path} would replace a file that isn't empty. Give a new name, or --replace",
-    )
-  }
-}
-
-// Nothing can stop a sync, so each has to be short.
-const max_unsynced_bytes = 32 << 20
-
-// A file gets the whole playback, or else its folder is left as it was, even after a signal.
-fn write_playback(out: Path?, may_replace: Bool, fill: fn(fn([u8]) fails io.Error) fails io.Error) {
-  path = out else return io.save_or_print(none, fill)
-  if not is_saved_whole(path) { return io.save_or_print(path, fill) }
-
-  if not may_replace { refuse_unless_vacant(path) }
-  stopping.cancel_at_signal(() => file_changes.save_by_writer(path, f: (edit file) => {
-    var synced = 0
-    fill(bytes => {
-      if not tasks.yield_now() { fail io.error(path, :canceled) }
-      file.add(bytes)
-      if file.position() - synced >= max_unsynced_bytes {
-        file.sync()
-        synced = file.position()
-      }
-    })
-
-    // Playing takes a while, so a file may have turned up since the name was first looked at.
-    file.sync()
-    if not may_replace { refuse_unless_vacant(path) }
-  }))
-}
-
-fn run_play(file: cli.File, options: Play) {
-  // The only file that may be written is the one that was named as the output.
-  claim before io.save_or_print(out, _) { out == options.out.path() }
-  claim before file_changes.save_by_writer(path, _, _) { path == options.out.path() }
-
-  // The frames never replace the cartridge.
-  claim before io.save_or_print(out, _) {
-    if out is some(path) { was_found_apart(file, path) }
-  }
-
-  claim before file_changes.save_by_writer(path, _, _) { was_found_apart(file, path) }
-
-  // Without --replace, none of the artist's files is ever lost.
-  claim before io.save_or_print(out, _) {
-    if out is some(path) { was_found_direct(path) }
-  }
-
-  claim before file_changes.save_by_writer(path, _, _) { options.replace or was_found_vacant(path) }
-
-  claim never uses files except [
-    files.read,
-    io.save_or_print,
-    file_changes.save_by_writer,
-    Writer.add,
-    Writer.sync,
-  ]
-
-  if options.out.file() is some(out) { refuse_to_replace([file], out) }
-  cartridge = read_cartridge(file)
-  frames = options.frames else default_frames(cartridge)
-  var machine = Machine(cartridge), has_waited = false
-  write_playback(options.out.path(), options.replace, add => {
-    if options.ppm {
-      recorder.record_ppm(edit machine, frames, add)
-    } else {
-      has_waited = recorder.record_gif(edit machine, frames, add)
-    }
-  }) catch io.Error(e) {
-    stop(:lost_output, e.unquoted())
-  }
-
-  if has_waited {
-    Log.line(
-      "stillwater: a GIF can't show a picture for only 10 ms, so some changes come 10 ms late, or are skipped. Try --ppm"
-    )
-  }
-
-  if machine.late_writes > 0 {
-    Log.line(
-      "stillwater: the program overran its budget, and {machine.late_writes} writes came late"
-    )
-  }
-}
-
-fn default_frames(cartridge: Cartridge) -> FrameCount {
-  if cartridge.program.period() is some(period) and period <= max_default_frames { return period }
-  stop(
-    :bad_input,
-    "it takes over {max_default_frames.with_commas()} frames to repeat, so give --frames",
-  )
-}
-
-// An artist may well have a sunset.gif of their own, so this looks before it writes anything.
-fn run_demo(folder: Path) {
-  io.make_folders(folder) catch e { stop(:lost_output, e.unquoted()) }
-
-  var missing = List<(Path, List<u8>)>()
-  for (name, gif) in demo.files() {
-    path: Path = "{folder}/{name}"
-
-    // A link takes its name even if it leads nowhere.
-    taker = io.stat_no_follow(path) catch e { stop(:bad_input, e.unquoted()) }
-    if taker is none {
-      missing.push((path, gif))
-      continue
-    }
-
-    is_own = (io.read(path) == gif) catch e {
-      if e.reason is not :missing { stop(:bad_input, e.unquoted()) }
-      false
-    }
-
-    if not is_own { stop(:bad_input, "the demo would replace {path}") }
-  }
-
-  for (path, gif) in missing {
-    io.save_new(path, gif) catch e { stop(:lost_output, e.unquoted()) }
-  }
 }
 
 fn run(command: Command) {
