@@ -13,10 +13,18 @@ import ./command_line { Command }
 import ./failure { stop }
 import ./rom
 
-// These are the only ways that anything is written. Only `save`, `save_map` and `run_play` can
-// replace a file.
-claim never uses files except [files.read, save, save_map, run_play, io.make_folders, io.save_new]
-claim never uses save except [run_compile]
+// These are the only ways that anything is written. Only `save_cartridge`, `save_map` and
+// `run_play` can replace a file.
+claim never uses files except [
+  files.read,
+  save_cartridge,
+  save_map,
+  run_play,
+  io.make_folders,
+  io.save_new,
+]
+
+claim never uses save_cartridge except [run_compile]
 claim never uses save_map except [run_compile]
 
 fn print(text: Str) {

@@ -14,10 +14,10 @@ import ../rom
 
 fn run_compile(loops: Loops, options: Compile) {
   // The only file that may be replaced is the one that was named as the output.
-  claim before save(path, _) { path == options.out.path() }
+  claim before save_cartridge(path, _) { path == options.out.path() }
 
   // The cartridge never replaces a loop or a mask.
-  claim before save(path, _) {
+  claim before save_cartridge(path, _) {
     (every file in loops { was_found_apart(file, path) })
       and every file in options.mask { was_found_apart(file, path) }
   }
@@ -27,17 +27,17 @@ fn run_compile(loops: Loops, options: Compile) {
     options.map is some(map)
       and path == map.path()
       and cartridge == options.out
-      and save returned _
+      and save_cartridge returned _
       and (every file in loops { was_found_apart(file, path) })
       and every file in options.mask { was_found_apart(file, path) }
   }
 
   // Neither has any of the report in it.
-  claim before save(path, _) { was_found_apart_from_report(path) }
+  claim before save_cartridge(path, _) { was_found_apart_from_report(path) }
   claim before save_map(path, _, _) { was_found_apart_from_report(path) }
 
   // What's saved loads again, and keeps the promises for these loops, times, marks and limits.
-  claim before save(_, file) {
+  claim before save_cartridge(_, file) {
     any read_loops(files, positions) returned drawn {
       any retime(_, timing, _, _) returned (placed, _) {
         any read_protection(scene, asked) returned protection {
@@ -62,7 +62,7 @@ fn run_compile(loops: Loops, options: Compile) {
   }
 
   // With --repeat, it's back at its start after that time, even if it's approximated.
-  claim before save(_, file) {
+  claim before save_cartridge(_, file) {
     if options.repeat is some(repeat) {
       rom.decode(file) returns loaded
         and repeat.time % loaded.frame_time == 0
@@ -74,7 +74,7 @@ fn run_compile(loops: Loops, options: Compile) {
   // cartridge plays as they were drawn.
   claim if succeeds and options.map is some(map) {
     any retime(_, _, _, _) returned (placed, _) {
-      any save(_, file) returned _ {
+      any save_cartridge(_, file) returned _ {
         any gif_writer.encode(width, height, frames, _) returned gif {
           rom.decode(file) returns loaded
             and width == loaded.width
@@ -88,14 +88,14 @@ fn run_compile(loops: Loops, options: Compile) {
   }
 
   refuse_to_mix_with_report(options.out.path(), if_unknown: :bad_input)
-  refuse_to_replace(loops, options.out)
-  refuse_to_replace(options.mask, options.out)
-  refuse_to_destroy(options.out.path())
+  refuse_to_replace_inputs(loops, options.out)
+  refuse_to_replace_inputs(options.mask, options.out)
+  refuse_to_replace_non_cartridge(options.out.path())
   if options.map is some(map) {
     refuse_to_mix_with_report(map.path(), if_unknown: :lost_output)
-    refuse_to_share(options.out, map.path())
-    refuse_to_replace(loops, map)
-    refuse_to_replace(options.mask, map)
+    refuse_map_over_cartridge(options.out, map.path())
+    refuse_to_replace_inputs(loops, map)
+    refuse_to_replace_inputs(options.mask, map)
   }
 
   drawn = read_loops(loops, options.at)
@@ -135,7 +135,7 @@ fn run_compile(loops: Loops, options: Compile) {
     none
   }
 
-  save(options.out.path(), file)
+  save_cartridge(options.out.path(), file)
   if options.map is some(map) and new_map is some(gif) { save_map(map.path(), gif, options.out) }
 
   print(report.describe(scene, retimed, compiled, limits, options.all))

@@ -6,7 +6,7 @@ import io
 import ../failure { stop }
 
 // The map needs a file of its own, even if there's no cartridge yet.
-fn refuse_to_share(cartridge: cli.File, map: Path) {
+fn refuse_map_over_cartridge(cartridge: cli.File, map: Path) {
   claim if succeeds { was_found_apart(cartridge, map) }
 
   out = cartridge.path()
@@ -34,7 +34,10 @@ fn holds(path: Path, contents: [u8]) -> Bool {
 fn map_to_save(path: Path, take gif: List<u8>) -> List<u8>? {
   is_there = holds(path, gif) catch _ { false }
   if is_there { return none }
-  refuse_to_destroy(path) catch e { stop(e.trouble, "{e.message}. Give --map a new name") }
+  refuse_to_replace_non_cartridge(path) catch e {
+    stop(e.trouble, "{e.message}. Give --map a new name")
+  }
+
   gif
 }
 
@@ -48,7 +51,7 @@ fn save_map(path: Path, gif: [u8], cartridge: cli.File) {
   claim never uses files except [files.read, io.save]
 
   // A link that led nowhere may now lead to the cartridge, but it's too late for a refusal.
-  refuse_to_share(cartridge, path) catch e { stop(:lost_output, e.message) }
-  refuse_to_destroy(path) catch e { stop(:lost_output, e.message) }
+  refuse_map_over_cartridge(cartridge, path) catch e { stop(:lost_output, e.message) }
+  refuse_to_replace_non_cartridge(path) catch e { stop(:lost_output, e.message) }
   io.save(path, gif) catch e { stop(:lost_output, e.unquoted()) }
 }

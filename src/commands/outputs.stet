@@ -14,7 +14,7 @@ spec fn was_found_apart(input: cli.File, output: Path) -> Bool {
   }
 }
 
-fn refuse_to_replace(inputs: [cli.File], output: cli.File) {
+fn refuse_to_replace_inputs(inputs: [cli.File], output: cli.File) {
   claim if succeeds {
     every input in inputs { was_found_apart(input, output.path()) }
   }
@@ -90,7 +90,7 @@ fn is_empty_or_cartridge(path: Path) -> Bool {
 }
 
 // Writing to a device or a pipe replaces nothing, so those aren't read.
-fn refuse_to_destroy(path: Path) {
+fn refuse_to_replace_non_cartridge(path: Path) {
   claim if succeeds { was_found_replaceable(path) }
 
   found = io.stat(path) catch e { stop(:bad_input, e.unquoted()) }

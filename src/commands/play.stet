@@ -37,7 +37,7 @@ fn run_play(file: cli.File, options: Play) {
     Writer.sync,
   ]
 
-  if options.out.file() is some(out) { refuse_to_replace([file], out) }
+  if options.out.file() is some(out) { refuse_to_replace_inputs([file], out) }
   cartridge = read_cartridge(file)
   frames = options.frames else default_frames(cartridge)
   var machine = Machine(cartridge), has_waited = false

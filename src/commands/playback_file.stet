@@ -28,7 +28,7 @@ spec fn was_found_vacant(path: Path) -> Bool {
 }
 
 // An earlier playback can't be told from a drawing, so what the file holds makes no difference.
-fn refuse_unless_vacant(path: Path) {
+fn refuse_to_replace_nonempty_file(path: Path) {
   claim if succeeds { was_found_vacant(path) }
 
   found = io.stat(path) catch e { stop(:bad_input, e.unquoted()) }
@@ -48,7 +48,7 @@ fn write_playback(out: Path?, may_replace: Bool, fill: fn(fn([u8]) fails io.Erro
   path = out else return io.save_or_print(none, fill)
   if not is_saved_whole(path) { return io.save_or_print(path, fill) }
 
-  if not may_replace { refuse_unless_vacant(path) }
+  if not may_replace { refuse_to_replace_nonempty_file(path) }
   stopping.cancel_at_signal(() => file_changes.save_by_writer(path, f: (edit file) => {
     var synced = 0
     fill(bytes => {
@@ -62,6 +62,6 @@ fn write_playback(out: Path?, may_replace: Bool, fill: fn(fn([u8]) fails io.Erro
 
     // Playing takes a while, so a file may have turned up since the name was first looked at.
     file.sync()
-    if not may_replace { refuse_unless_vacant(path) }
+    if not may_replace { refuse_to_replace_nonempty_file(path) }
   }))
 }
