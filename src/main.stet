@@ -1,10 +1,6 @@
-// Runs the commands. This is the only module that touches files.
-part commands/compile, commands/play, commands/inputs, commands/setup
-part commands/outputs
-part commands/cartridge_file
-part commands/map_file
-part commands/playback_file
-part commands/demo_files
+// Runs the commands. This is the only module that touches files, and most of it is in its parts.
+part commands/compile, commands/play, commands/inputs, commands/setup, commands/outputs
+part commands/cartridge_file, commands/map_file, commands/playback_file, commands/demo_files
 
 import cli
 import io

@@ -87,16 +87,9 @@ fn run_compile(loops: Loops, options: Compile) {
     }
   }
 
-  refuse_to_mix_with_report(options.out.path(), if_unknown: :bad_input)
-  refuse_to_replace_inputs(loops, options.out)
-  refuse_to_replace_inputs(options.mask, options.out)
-  refuse_to_replace_non_cartridge(options.out.path())
-  if options.map is some(map) {
-    refuse_to_mix_with_report(map.path(), if_unknown: :lost_output)
-    refuse_map_over_cartridge(options.out, map.path())
-    refuse_to_replace_inputs(loops, map)
-    refuse_to_replace_inputs(options.mask, map)
-  }
+  inputs = loops + options.mask
+  check_cartridge_name(options.out, inputs)
+  if options.map is some(map) { check_map_name(map, options.out, inputs) }
 
   drawn = read_loops(loops, options.at)
   timing = read_timing(drawn, options)

@@ -1,5 +1,5 @@
-// The outputs of `demo`. It replaces nothing, and writes nothing if one of its names is taken by
-// anything but its own drawing.
+// The rules for the loops that `demo` saves: it replaces nothing, and it writes nothing if one of
+// their names is taken by anything but its own drawing.
 part of main
 
 import io

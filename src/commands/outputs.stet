@@ -1,4 +1,5 @@
-// The guards that several outputs share.
+// The guards that several outputs share. Which of them an output gets, and when, is in its own
+// file: cartridge_file.stet, map_file.stet, playback_file.stet or demo_files.stet.
 part of main
 
 import cli
@@ -8,12 +9,15 @@ import unix { Terminal }
 import ../failure { Trouble, stop }
 import ../rom
 
+// ## Keeping the inputs
+
 spec fn was_found_apart(input: cli.File, output: Path) -> Bool {
   any io.is_same_file(first, second) returned is_same {
     first == input.path() and second == output and not is_same
   }
 }
 
+// A name that can't be looked up may well be an input's, so that's bad input.
 fn refuse_to_replace_inputs(inputs: [cli.File], output: cli.File) {
   claim if succeeds {
     every input in inputs { was_found_apart(input, output.path()) }
@@ -29,6 +33,8 @@ fn refuse_to_replace_inputs(inputs: [cli.File], output: cli.File) {
     }
   }
 }
+
+// ## Keeping clear of the report
 
 // Whether it's a name, such as /dev/stdout, for a stream that's already open. Those are the links
 // that a save doesn't follow, so it never replaces the file that the shell may have put behind one.
@@ -62,14 +68,16 @@ fn leads_to_report(path: Path) -> Bool {
     or (Terminal.is_terminal(:output) and io.is_same_file(path, "/dev/tty"))
 }
 
-fn refuse_to_mix_with_report(path: Path, if_unknown: Trouble) {
+fn refuse_to_mix_with_report(path: Path, if_lookup_fails: Trouble) {
   claim if succeeds { was_found_apart_from_report(path) }
 
-  is_mixed = leads_to_report(path) catch e { stop(if_unknown, e.unquoted()) }
+  is_mixed = leads_to_report(path) catch e { stop(if_lookup_fails, e.unquoted()) }
   if is_mixed {
     stop(:bad_input, "{path} leads to standard output, where the report goes")
   }
 }
+
+// ## Keeping every file that isn't a cartridge
 
 // There was no ordinary file there, or else what it held was nothing, or began as a cartridge does.
 spec fn was_found_replaceable(path: Path) -> Bool {
@@ -89,15 +97,14 @@ fn is_empty_or_cartridge(path: Path) -> Bool {
     or (file.read_exact(0, rom.signature.size) is some(start) and start == rom.signature)
 }
 
-// Writing to a device or a pipe replaces nothing, so those aren't read.
-fn refuse_to_replace_non_cartridge(path: Path) {
-  claim if succeeds { was_found_replaceable(path) }
+// Why `compile` mustn't replace what's there, or none if it may. Writing to a device or a pipe
+// replaces nothing, so those aren't read. A file that can't be read may be anything, so it's kept.
+fn objection_to_replacing(path: Path) -> Text? {
+  claim if result is none { was_found_replaceable(path) }
 
-  found = io.stat(path) catch e { stop(:bad_input, e.unquoted()) }
-  if found?.kind != :file { return }
+  found = io.stat(path) catch e { return e.unquoted() }
+  if found?.kind != :file { return none }
 
   is_replaceable = is_empty_or_cartridge(path) catch _ { false }
-  if not is_replaceable {
-    stop(:bad_input, "writing {path} would replace a file that isn't a cartridge")
-  }
+  if is_replaceable { none } else { "writing {path} would replace a file that isn't a cartridge" }
 }

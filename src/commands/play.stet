@@ -37,7 +37,7 @@ fn run_play(file: cli.File, options: Play) {
     Writer.sync,
   ]
 
-  if options.out.file() is some(out) { refuse_to_replace_inputs([file], out) }
+  check_playback_name(options.out, file)
   cartridge = read_cartridge(file)
   frames = options.frames else default_frames(cartridge)
   var machine = Machine(cartridge), has_waited = false

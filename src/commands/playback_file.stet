@@ -1,11 +1,24 @@
-// The output of `play`.
+// The rules for the playback that `play` writes:
+// - It never goes over the cartridge, even with --replace.
+// - A stream, a pipe or a device is written directly, since that replaces nothing.
+// - A file is replaced only if it's empty, or with --replace, and is written whole or not at all.
+//
+// Breaking one is bad input. A write that fails is lost output.
 part of main
 
+import cli
 import file_changes
 import io
 import tasks
 import ../failure { stop }
 import ../stopping
+
+// This comes before the cartridge is read.
+fn check_playback_name(out: cli.FileOrDash, cartridge: cli.File) {
+  claim if succeeds and out.path() is some(path) { was_found_apart(cartridge, path) }
+
+  if out.file() is some(file) { refuse_to_replace_inputs([cartridge], file) }
+}
 
 // Whether it's a new name or an ordinary file, and not something that's written directly.
 fn is_saved_whole(path: Path) -> Bool {
