@@ -2,25 +2,30 @@
 import parallel
 import ./program { Color, Schedule }
 
-// The eye minds green most and blue least.
-data Channel { shift: Int, weight: Int }
+data Channel { shift: Int, weight: i32 }
 
-const channels = [
-  Channel { shift: 16, weight: 3 },
-  Channel { shift: 8, weight: 4 },
-  Channel { shift: 0, weight: 2 },
-]
+// The eye minds green most and blue least. The report's errors and the map's colors depend on these
+// weights, and README.md gives them.
+const red = Channel { shift: 16, weight: 3 }
+const green = Channel { shift: 8, weight: 4 }
+const blue = Channel { shift: 0, weight: 2 }
 
-const total_weight = 9.0
+const channels = [red, green, blue]
+const total_weight = F64(red.weight + green.weight + blue.weight)
 
 fn Channel.level(self, color: Color) -> Int { Int((color >> @shift) & 255) }
 
-// This is `total_weight` times the squared error, to keep it whole.
+// This is `total_weight` times the squared error, to keep it whole. It's in the innermost loops, so
+// it's written out in 32 bits, for the vector instructions.
 pub inline fn weighted(a: Color, b: Color) -> Int {
-  red = i32(a >> 16) - i32(b >> 16)
-  green = i32((a >> 8) & 255) - i32((b >> 8) & 255)
-  blue = i32(a & 255) - i32(b & 255)
-  Int(3 * red * red + 4 * green * green + 2 * blue * blue)
+  red_gap = i32(a >> 16) - i32(b >> 16)
+  green_gap = i32((a >> 8) & 255) - i32((b >> 8) & 255)
+  blue_gap = i32(a & 255) - i32(b & 255)
+  Int(
+    red.weight * red_gap * red_gap
+      + green.weight * green_gap * green_gap
+      + blue.weight * blue_gap * blue_gap
+  )
 }
 
 // The mean over all frames. It's 0 only if the two always have the same color. This reads all of
@@ -124,11 +129,12 @@ fn Fold.of(colors: Schedule, stride: Int) -> Fold {
 simd fn Fold.totals_with(self, colors: Schedule) -> (Int, Int) {
   var squares = 0, products = 0  // They stay below 2^52.
   for part in colors.chunks(@levels[0].size) {
-    (red, green, blue) = (@levels[0][..part.size], @levels[1][..part.size], @levels[2][..part.size])
+    (reds, greens, blues) =
+      (@levels[0][..part.size], @levels[1][..part.size], @levels[2][..part.size])
     for frame, color in part {
-      product = Int(color >> 16) * red[frame]
-        + Int((color >> 8) & 255) * green[frame]
-        + Int(color & 255) * blue[frame]
+      product = Int(color >> 16) * reds[frame]
+        + Int((color >> 8) & 255) * greens[frame]
+        + Int(color & 255) * blues[frame]
       squares = squares +% weighted(color, 0)
       products = products +% product
     }
