@@ -30,7 +30,7 @@ pub inline fn weighted(a: Color, b: Color) -> Int {
 
 // The mean over all frames. It's 0 only if the two always have the same color. This reads all of
 // both, so to compare many histories with one, make a Yardstick of that.
-pub fn between(a: Schedule, b: Schedule) -> F64 { Yardstick.of(b, Set.of([a.size])).distance(a) }
+pub fn between(a: Schedule, b: Schedule) -> F64 { Yardstick.of(b, Set()).distance(a) }
 
 // How far each history is from the track that's shown in its place.
 pub fn from_shown(histories: [Schedule], tracks: [Schedule], track_of: [Size]) -> List<F64> {
@@ -42,11 +42,12 @@ pub fn from_shown(histories: [Schedule], tracks: [Schedule], track_of: [Size]) -
   parallel.filled_by(histories.size, id => yardsticks[track_of[id]].distance(histories[id]))
 }
 
-// One history, made ready to be compared with many. Each comparison then takes only as long as
-// reading the other history, however long this one is.
+// One history, made ready to be compared with many. If it's ready for the other history's size, a
+// comparison takes only as long as reading that, however long this one is.
 pub type Yardstick { colors: [Color], folds: List<Fold>, fold_by_size: Map<Int, Size> }
 
-// It can measure histories of these sizes, and of its own. Each size may take a pass over it.
+// It's made ready for these sizes, and for its own. Each may take a pass over it. It can measure a
+// history of any other size too, but that takes such a pass every time.
 pub fn Yardstick.of(colors: Schedule, sizes: Set<Int>) -> Yardstick {
   from colors
 
@@ -65,26 +66,20 @@ pub fn Yardstick.distance(self, other: Schedule) -> F64 {
     return F64(total_in_step(other, @colors)) / F64(other.size) / total_weight
   }
 
-  // Before they line up again, each frame of one meets each frame of the other that has the same
-  // remainder by the stride, just once. Multiplying the squares out lets each be summed by itself.
-  fold = @fold_for(other.size)
-  (own_count, other_count) = (@colors.size / fold.stride, other.size / fold.stride)
-  (squares, products) = fold.totals_with(other)
-  total = squares * own_count + fold.squares * other_count - 2 * products
-  F64(total) / F64(other_count * @colors.size) / total_weight
+  if @fold_for(other.size) is some(fold) { return fold.distance(@colors.size, other) }
+  Fold.of(@colors, other.size.gcd(@colors.size)).distance(@colors.size, other)
 }
 
 // Apart from rounding, a history of this size and outline is at least this far away. It can follow
-// only the motion that's left after folding, so this rules out pairs that two outlines can't.
+// only the motion that's left after folding, so this rules out pairs that two outlines can't. With
+// no fold for the size, it rules out nothing.
 pub fn Yardstick.least_distance(self, size: Int, outline: Outline) -> F64 {
   if size == @colors.size { return 0.0 }
-  fold = @fold_for(size)
+  fold = @fold_for(size) else return 0.0
   outline.least_distance(fold.outline) + fold.lost_motion
 }
 
-fn Yardstick.fold_for(self, size: Int) -> read Fold {
-  @folds[@fold_by_size.get(size) else panic("it was made for this size")]
-}
+fn Yardstick.fold_for(self, size: Int) -> read Fold? { @folds[try @fold_by_size.get(size)] }
 
 // A history as those of another size meet it. The stride is the greatest divisor of both sizes.
 data Fold {
@@ -123,6 +118,16 @@ fn Fold.of(colors: Schedule, stride: Int) -> Fold {
   lost_motion =
     F64(squares * colors.size - kept_squares) / F64(colors.size * colors.size) / total_weight
   Fold { stride, levels, squares, outline: Outline { measures }, lost_motion }
+}
+
+// How far another history is from the one that was folded, which had `size` frames.
+inline fn Fold.distance(self, size: Int, other: Schedule) -> F64 {
+  // Before they line up again, each frame of one meets each frame of the other that has the same
+  // remainder by the stride, just once. Multiplying the squares out lets each be summed by itself.
+  (own_count, other_count) = (size / @stride, other.size / @stride)
+  (squares, products) = @totals_with(other)
+  total = squares * own_count + @squares * other_count - 2 * products
+  F64(total) / F64(other_count * size) / total_weight
 }
 
 // The weighted sums of a history's squares, and of its products with the fold.

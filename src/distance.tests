@@ -44,6 +44,17 @@ test "a yardstick gives the mean over every frame, and its bound is never more" 
   }
 }
 
+test "a yardstick gives the same distance for a size that it isn't ready for" (seed: u32) {
+  var rng = random.new(seed)
+  stride = [1, 3, 20, 70][rng.below(4)]
+  colors = random_rhythm(stride, edit rng)
+  other = random_rhythm(stride, edit rng)
+  distance = Yardstick.of(colors, Set.of([other.size])).distance(other)
+  unready = Yardstick.of(colors, Set.of([other.size + 1]))
+  expect unready.distance(other) == distance
+  expect unready.least_distance(other.size, Outline.of(other)) <= distance
+}
+
 test "a yardstick's bound sees that loops of unrelated lengths can't follow one another" {
   (a, b): (Schedule, Schedule) = ([0, 0x303030], [0, 0, 0x303030, 0x303030, 0x181818])
   bound = Yardstick.of(b, Set.of([a.size])).least_distance(a.size, Outline.of(a))

@@ -66,17 +66,22 @@ fn Crowd.of(histories: [Schedule]) -> Crowd {
   }
 }
 
+// Whether a track of this outline could be nearer to a history than the one that it has.
+inline fn Crowd.may_prefer(self, id: Size, outline: Outline, nearest: Nearest) -> Bool {
+  @outlines[id].least_distance(outline) < nearest.distance
+}
+
 data Offer { track: Size, outline: Outline, yardstick: Yardstick }
 
-// The yardstick is made just for the sizes of the histories that the outlines don't rule out.
+// Each size costs the yardstick a pass, so it's made ready just for the histories that may prefer
+// this track. `Nearest.consider` measures only those, since any other would cost a pass of its own.
 fn Crowd.offer(self, track: Size, colors: Schedule, nearest: [Nearest]) -> Offer {
   from colors
 
   outline = Outline.of(colors)
   var sizes = Set<Int>()
   for size, ids in @ids_by_size {
-    if size != colors.size
-        and ids.any(id => @outlines[id].least_distance(outline) < nearest[id].distance) {
+    if size != colors.size and ids.any(id => @may_prefer(id, outline, nearest[id])) {
       sizes.add(size)
     }
   }
@@ -86,11 +91,10 @@ fn Crowd.offer(self, track: Size, colors: Schedule, nearest: [Nearest]) -> Offer
 
 // Moves a history to the offered track, if that's nearer.
 inline fn Nearest.consider(edit self, offer: Offer, crowd: Crowd, id: Size) {
-  outline = crowd.outlines[id]
-  if outline.least_distance(offer.outline) >= @distance { return }
+  if not crowd.may_prefer(id, offer.outline, self) { return }
 
   colors = crowd.histories[id]
-  if offer.yardstick.least_distance(colors.size, outline) >= @distance { return }
+  if offer.yardstick.least_distance(colors.size, crowd.outlines[id]) >= @distance { return }
 
   distance = offer.yardstick.distance(colors)
   if distance < @distance { self = Nearest { track: offer.track, distance } }
