@@ -12,8 +12,9 @@ pub table BadGif | message: Str {
   bad_size       | "the console's pictures are from 1 to 4096 pixels a side"
 }
 
-// Outside `changed`, the canvas is as it was in the frame before.
-pub data Frame { delay: FrameTime, changed: Area }
+// How long a frame is shown, and where it may differ. Outside `changed`, the canvas is as it was in
+// the frame before.
+pub data FrameChange { delay: FrameTime, changed: Area }
 
 // What a control block says about the image after it.
 data Control { delay: FrameTime = 10, transparent: u8? = none, disposal: u8 = 0 }
@@ -31,11 +32,11 @@ pub type Reader {
 
   // What to put back on the canvas when the latest frame is over.
   disposed: Area = nowhere,
-  backdrop: List<Ink> = [],
+  inks_to_restore: List<Ink> = [],
 }
   claim @canvas.size == @width * @height
   claim @disposed.is_within(@width, @height)
-  claim @backdrop.size == @disposed.width() * @disposed.height()
+  claim @inks_to_restore.size == @disposed.width() * @disposed.height()
 
 pub fn Reader.new(file: [u8]) -> Reader fails BadGif {
   claim never panics
@@ -54,7 +55,7 @@ pub fn Reader.new(file: [u8]) -> Reader fails BadGif {
 }
 
 // Draws the next frame on the canvas, or returns none after the last.
-pub fn Reader.next_frame(edit self) -> Frame? fails BadGif {
+pub fn Reader.next_frame(edit self) -> FrameChange? fails BadGif {
   claim never panics
   claim terminates
   claim @width == old @width and @height == old @height
@@ -74,7 +75,7 @@ pub fn Reader.next_frame(edit self) -> Frame? fails BadGif {
         contents = read_blocks(edit @input)
         if label == 0xF9 { control = parse_control(contents) }
       }
-      ',' => return Frame { delay: control.delay, changed: @draw_image(control) }
+      ',' => return FrameChange { delay: control.delay, changed: @draw_image(control) }
       ';' if @has_begun => return none
       ';' => fail :no_frames
       else => fail :damaged
@@ -157,24 +158,27 @@ fn Reader.dispose(edit self) {
   width = @disposed.width()
   for row in 0..@disposed.height() {
     start = (@disposed.top + row) * @width + @disposed.left
-    @canvas[start..start + width].copy_from(@backdrop.chunk(row, width))
+    @canvas[start..start + width].copy_from(@inks_to_restore.chunk(row, width))
   }
 }
 
 fn Reader.plan_disposal(edit self, area: Area, disposal: u8) {
   require area.is_within(@width, @height)
 
-  @backdrop.clear()
+  @inks_to_restore.clear()
   @disposed = if disposal == dispose_to_clear or disposal == dispose_to_previous {
     area
   } else {
     nowhere
   }
 
-  if disposal == dispose_to_clear { @backdrop.grow_by(area.width() * area.height(), clear) }
+  if disposal == dispose_to_clear {
+    @inks_to_restore.grow_by(area.width() * area.height(), clear)
+  }
+
   if disposal == dispose_to_previous {
     for y in area.top..area.bottom {
-      @backdrop.extend(@canvas[y * @width + area.left..y * @width + area.right])
+      @inks_to_restore.extend(@canvas[y * @width + area.left..y * @width + area.right])
     }
   }
 }
