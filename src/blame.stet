@@ -34,13 +34,21 @@ fn shown_at(pixel: LongPixel, loops: [Placed]) -> List<Size> {
     if not inks.has(clear) { break }
   }
 
-  // Loops that are each clear at times may still cover the pixel between them. If it's too hard to
-  // find whether they do, the rest are all listed.
+  // Loops that are each clear at times may still cover the pixel between them. So this finds the
+  // first loop that isn't known to show through those in front. It and the rest are left out only
+  // if they're known to be hidden, and are all listed if that's too hard to find.
   places = List.filled_by(changing.size, place => place)
-  seen = places.partition_point(place => are_ever_clear(changing[..place]) catch _ { false })
-  is_hidden = seen < changing.size and not (are_ever_clear(changing[..seen]) catch _ { true })
-  if is_hidden { changing.truncate(seen) }
+  seen = places.partition_point(place => cover_by(changing[..place]) is :has_gaps)
+  if seen < changing.size and cover_by(changing[..seen]) is :complete { changing.truncate(seen) }
   changing.map(each => each.n).reversed()
+}
+
+// How well some loops, between them, hide what's behind them at a pixel.
+type Cover = complete | has_gaps | unknown
+
+fn cover_by(loops: [Changing]) -> Cover {
+  has_gaps = are_ever_clear(loops) catch Tangled(_) { return :unknown }
+  if has_gaps { :has_gaps } else { :complete }
 }
 
 // Whether there's a frame in which they're all clear. They may not line up for billions of frames,
