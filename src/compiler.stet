@@ -4,6 +4,7 @@ import ./history { Frame }
 import ./linker { Linked }
 import ./load
 import ./merging { Use }
+import ./numbering { Numbering }
 import ./program {
   Program, Schedule, always_shows, differences, keeps_to_budget, max_entries, scheduled,
 }
@@ -226,14 +227,11 @@ fn approximate(histories: [Schedule], uses: [Use], limits: Limits) -> Linked {
   merged.reassign(histories)
 
   // Thinning may have left a track unused, or made two the same.
-  var tracks = Map<Schedule, Bool>(), positions = Map<Size, Int>()
+  var tracks = Numbering<Schedule>.new(), positions = Map<Size, Int>()
   track_of = merged.track_of.map(track => {
-    positions.get_or_insert_by(
-      track,
-      () => tracks.position_or_insert(merged.tracks[track].colors, true),
-    )
+    positions.get_or_insert_by(track, () => tracks.number(merged.tracks[track].colors))
   })
 
-  linked = linker.link(tracks.keys())
+  linked = linker.link(tracks.into_list())
   Linked { program: linked.program, entry_of: track_of.map(track => linked.entry_of[track]) }
 }

@@ -1,5 +1,6 @@
 // How different two colors or two histories look, as a mean squared error in levels of 0 to 255.
 import parallel
+import ./numbering { Numbering }
 import ./program { Color, Schedule }
 
 data Channel { shift: Int, weight: i32 }
@@ -51,14 +52,16 @@ pub type Yardstick { colors: [Color], folds: List<Fold>, fold_by_size: Map<Int, 
 pub fn Yardstick.of(colors: Schedule, sizes: Set<Int>) -> Yardstick {
   from colors
 
-  var strides = Map<Int, Bool>(), fold_by_size = Map<Int, Size>()
+  var strides = Numbering<Int>.new(), fold_by_size = Map<Int, Size>()
   for size in sizes {
-    if size != colors.size {
-      fold_by_size[size] = strides.position_or_insert(size.gcd(colors.size), true)
-    }
+    if size != colors.size { fold_by_size[size] = strides.number(size.gcd(colors.size)) }
   }
 
-  Yardstick { colors, folds: strides.keys().map(stride => Fold.of(colors, stride)), fold_by_size }
+  Yardstick {
+    colors,
+    folds: strides.into_list().map(stride => Fold.of(colors, stride)),
+    fold_by_size,
+  }
 }
 
 pub fn Yardstick.distance(self, other: Schedule) -> F64 {

@@ -2,6 +2,7 @@
 import ./canvas { Ink, clear }
 import ./cartridge { FrameTime, Side }
 import ./lzw
+import ./numbering { Numbering }
 
 // Browsers, and our own reader, slow any frame that's shorter than this to a tenth of a second.
 pub const min_delay = 2
@@ -57,16 +58,16 @@ data Indexed { inks: List<Ink>, pixels: List<u8> }
 
 // Returns none if there are more than 256 inks.
 fn Indexed.of(frame: [Ink]) -> Indexed? {
-  var inks = Map<Ink, Bool>(), pixels = List.filled(frame.size, u8(0))
+  var inks = Numbering<Ink>.new(), pixels = List.filled(frame.size, u8(0))
   for at, ink in frame {
     pixels[at] = if at > 0 and ink == frame[at - 1] {
       pixels[at - 1]
     } else {
-      try u8.of(inks.position_or_insert(ink, true))
+      try u8.of(inks.number(ink))
     }
   }
 
-  Indexed { inks: inks.keys(), pixels }
+  Indexed { inks: inks.into_list(), pixels }
 }
 
 // A control block, and an image of whole rows with its own color table.

@@ -9,6 +9,7 @@ import parallel
 import ./canvas { Area, Ink, clear, differ_only_in }
 import ./cartridge { Side }
 import ./gif_reader { Picture }
+import ./numbering { Numbering }
 
 // How long a loop's frame is shown, in hundredths of a second. It may be more than a GIF can hold.
 pub type Delay = Int where it >= 1
@@ -98,17 +99,18 @@ fn renumbered(group_of: [u32]) -> (List<u32>, List<u32>) {
   claim every group in result.0 { group_of.has(group) }
   claim every pixel, id in result.1 { result.0.get(id) == group_of[pixel] }
 
-  var kept = Map<u32, Bool>(), positions = List.filled(group_of.size, u32(0))
+  var kept = Numbering<u32>.new(), positions = List.filled(group_of.size, u32(0))
   for pixel, group in group_of {
-    invariant kept.size <= pixel and every known, _ in kept { group_of.has(known) }
+    invariant kept.size() <= pixel
+      and every known in 0..kept.size() { group_of.has(kept.item(known)) }
     invariant every done in 0..pixel {
-      positions[done] < kept.size and kept.key_at(positions[done]) == group_of[done]
+      positions[done] < kept.size() and kept.item(positions[done]) == group_of[done]
     }
 
-    positions[pixel] = u32(kept.position_or_insert(group, true))
+    positions[pixel] = u32(kept.number(group))
   }
 
-  (kept.keys(), positions)
+  (kept.into_list(), positions)
 }
 
 fn Grouping.new(width: Side, height: Side) -> Grouping {

@@ -10,6 +10,7 @@ import ./history {
   shortest_loop, started_at, started_later,
 }
 import ./layer { Delay, Layer }
+import ./numbering { Numbering }
 import ./program { Color, Schedule, max_period }
 
 pub data Placed { layer: Layer, left: u16 = 0, top: u16 = 0 }
@@ -275,47 +276,35 @@ fn Stack.flattened(self) -> (List<Schedule>, List<u32>) {
     id < result.0.size and is_on_backdrop(result.0[id], @inks_at(pixel))
   }
 
-  var histories = Map<Schedule, Bool>(), new_ids = List<u32?>.filled(@histories.size, none)
+  var histories = Numbering<Schedule>.new(), new_ids = List<u32?>.filled(@histories.size, none)
   var history_of = List.filled(@history_of.size, u32(0))
   for pixel, id in @history_of {
-    invariant every known in 0..histories.size {
-      is_shortest(histories.key_at(known)) and history_of[..pixel].any(used => used == known)
+    invariant every known in 0..histories.size() {
+      is_shortest(histories.item(known)) and history_of[..pixel].any(used => used == known)
     }
 
     invariant every done in 0..pixel { new_ids[@history_of[done]] == history_of[done] }
     invariant every stacked, known in new_ids {
       if known is some(new_id) {
-        new_id < histories.size
-          and is_on_backdrop(histories.key_at(new_id), @histories.key_at(stacked))
+        new_id < histories.size()
+          and is_on_backdrop(histories.item(new_id), @histories.key_at(stacked))
       }
     }
 
-    new_id =
-      new_ids[id] else u32(histories.position_or_insert(on_backdrop(@histories.key_at(id)), true))
+    new_id = new_ids[id] else u32(histories.number(on_backdrop(@histories.key_at(id))))
     new_ids[id] = new_id
     history_of[pixel] = new_id
   }
 
-  prove every id in 0..histories.size {
-    every other in 0..id {
-      not always_agree(histories.key_at(other), histories.key_at(id))
-    }
+  prove every id in 0..histories.size() {
+    every other in 0..id { not always_agree(histories.item(other), histories.item(id)) }
   } by {
-    if always_agree(histories.key_at(other), histories.key_at(id)) {
-      shortest_is_unique(histories.key_at(other), histories.key_at(id))
+    if always_agree(histories.item(other), histories.item(id)) {
+      shortest_is_unique(histories.item(other), histories.item(id))
     }
   }
 
-  (into_keys(histories), history_of)
-}
-
-// `keys()` would copy them, just when the most memory is in use.
-fn into_keys(take histories: Map<Schedule, Bool>) -> List<Schedule> {
-  claim result == (old histories).keys()
-
-  var keys = List<Schedule>()
-  for (colors, _) in take histories.into_list() { keys.push(colors) }
-  keys
+  (histories.into_list(), history_of)
 }
 
 // An ink that's held for some of the console's frames.
