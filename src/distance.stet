@@ -70,7 +70,7 @@ pub fn Yardstick.distance(self, other: Schedule) -> F64 {
   }
 
   if @fold_for(other.size) is some(fold) { return fold.distance(@colors.size, other) }
-  Fold.of(@colors, other.size.gcd(@colors.size)).distance(@colors.size, other)
+  Fold.of(copy @colors, other.size.gcd(@colors.size)).distance(@colors.size, other)
 }
 
 // Apart from rounding, a history of this size and outline is at least this far away. It can follow
