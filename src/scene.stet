@@ -171,16 +171,20 @@ fn dividing_all(first: Int, delays: [Delay]) -> Int {
   time
 }
 
+// A loop that's put behind a history can show only if that's ever clear.
+data Transparency { is_ever_clear: Bool }
+
+// The loops that have been laid so far.
 type Stack {
   width: Side,
-  histories: Map<List<Ink>, Bool>,  // whether each is ever clear. Its position is its id
+  histories: Map<List<Ink>, Transparency>,  // each one's position is its id
   history_of: List<u32>,
 }
   claim are_histories(@histories) and every id in @history_of { id < @histories.size }
 
 fn Stack.new(width: Side, height: Side) -> Stack {
-  var histories = Map<List<Ink>, Bool>()
-  histories[[clear]] = true
+  var histories = Map<List<Ink>, Transparency>()
+  histories[[clear]] = Transparency { is_ever_clear: true }
   Stack { width, histories, history_of: List.filled(width * height, u32(0)) }
 }
 
@@ -220,7 +224,7 @@ fn Stack.put_behind(edit self, placed: Placed, frame_time: FrameTime) fails TooL
       prove (start + x) / @width == placed.top + y and (start + x) % @width == placed.left + x
       prove placed.timeline_at(start + x, @width) == timeline(layer.histories[back], layer.delays)
       front = @history_of[start + x]
-      if not @histories.value_at(front) {
+      if not @histories.value_at(front).is_ever_clear {
         proof hides_the_back(
           @histories.key_at(front),
           placed.timeline_at(start + x, @width),
@@ -240,7 +244,7 @@ fn Stack.put_behind(edit self, placed: Placed, frame_time: FrameTime) fails TooL
 
 // Returns the id of the history that `front` has with these inks behind it.
 fn add_over(
-  edit histories: Map<List<Ink>, Bool>,
+  edit histories: Map<List<Ink>, Transparency>,
   front: u32,
   inks: [Ink],
   delays: [Delay],
@@ -261,7 +265,7 @@ fn add_over(
 
   timed = in_frames(inks, delays, frame_time)
   both = over(histories.key_at(front), timed)
-  u32(histories.position_or_insert(both, both.has(clear)))
+  u32(histories.position_or_insert(both, Transparency { is_ever_clear: both.has(clear) }))
 }
 
 // The different histories that the pixels have on the backdrop, and the id of each pixel's.

@@ -145,13 +145,17 @@ spec fn Placed.timeline_at(self, pixel: Int, width: Side) -> [Ink] {
   timeline(@layer.histories[id], @layer.delays)
 }
 
-spec fn are_histories(histories: Map<List<Ink>, Bool>) -> Bool {
+spec fn are_histories(histories: Map<List<Ink>, Transparency>) -> Bool {
   every id in 0..histories.size {
-    histories.key_at(id).size > 0 and histories.value_at(id) == histories.key_at(id).has(clear)
+    histories.key_at(id).size > 0
+      and histories.value_at(id).is_ever_clear == histories.key_at(id).has(clear)
   }
 }
 
-spec fn has_grown(before: Map<List<Ink>, Bool>, after: Map<List<Ink>, Bool>) -> Bool {
+spec fn has_grown(
+  before: Map<List<Ink>, Transparency>,
+  after: Map<List<Ink>, Transparency>,
+) -> Bool {
   before.size <= after.size and every id in 0..before.size { after.key_at(id) == before.key_at(id) }
 }
 
@@ -159,7 +163,7 @@ spec fn has_grown(before: Map<List<Ink>, Bool>, after: Map<List<Ink>, Bool>) -> 
 spec fn is_stacked_to(
   end: Int,
   before: Stack,
-  histories: Map<List<Ink>, Bool>,
+  histories: Map<List<Ink>, Transparency>,
   history_of: [u32],
   placed: Placed,
   frame_time: FrameTime,
@@ -183,7 +187,7 @@ spec fn is_stacked_to(
 
 spec fn are_stacked(
   stacked: Map<(u32, u32), u32>,
-  histories: Map<List<Ink>, Bool>,
+  histories: Map<List<Ink>, Transparency>,
   layer: Layer,
   frame_time: FrameTime,
 ) -> Bool {
