@@ -1,29 +1,13 @@
 #!/usr/bin/env python3
 # Runs the built program on the largest picture, the longest loop, and noise that can't possibly
 # fit. The GIFs and the expected frames are made here, with none of the program's code.
-import os
 import random
-import struct
-import subprocess
 import time
 
-PALETTE = [bytes([2 * n, 255 - n, n * 37 % 256]) for n in range(128)]
-CHANNELS = [bytes(color[c] for color in PALETTE).ljust(256, b"\0") for c in range(3)]
+from harness import pieces, random_pixels, run, save_gif
 
-
-def pieces(data, size):
-    return (data[at : at + size] for at in range(0, len(data), size))
-
-
-def save_gif(name, width, height, frames):
-    """With 7-bit pixels and a clear code every so often, each LZW code is just a byte."""
-    with open(name, "wb") as out:
-        out.write(b"GIF89a" + struct.pack("<HHBBB", width, height, 0x86, 0, 0) + b"".join(PALETTE))
-        for frame in frames:
-            codes = b"".join(b"\x80" + piece for piece in pieces(frame, 120)) + b"\x81"
-            out.write(b"," + struct.pack("<HHHHBB", 0, 0, width, height, 0, 7))
-            out.write(b"".join(bytes([len(block)]) + block for block in pieces(codes, 255)) + b"\0")
-        out.write(b";")
+PALETTE = b"".join(bytes([2 * n, 255 - n, n * 37 % 256]) for n in range(128))
+CHANNELS = [PALETTE[c::3].ljust(256, b"\0") for c in range(3)]
 
 
 def rgb(frame):
@@ -33,36 +17,35 @@ def rgb(frame):
     return pixels
 
 
-def run(arguments):
+def timed(arguments):
     start = time.time()
-    done = subprocess.run([os.environ["PROGRAM"], *arguments.split()], capture_output=True)
-    assert done.returncode == 0 and not done.stderr, (arguments, done.returncode, done.stderr)
+    output = run(arguments)
     print(f"{time.time() - start:6.2f} s  {arguments}")
-    return done.stdout
+    return output
 
 
 def played(cartridge, width, height, count):
     header = b"P6\n%d %d\n255\n" % (width, height)
-    stream = run(f"play {cartridge} --frames {count} --ppm -o -")
+    stream = timed(f"play {cartridge} --frames {count} --ppm -o -")
     return [frame[len(header) :] for frame in pieces(stream, len(header) + 3 * width * height)]
 
 
 def check_exact(name, width, height, frames):
-    save_gif(f"{name}.gif", width, height, frames)
-    assert b"matches the original exactly" in run(f"compile {name}.gif --writes 256 -o {name}.cart")
+    save_gif(f"{name}.gif", width, height, PALETTE, frames)
+    assert b"matches the original exactly" in timed(f"compile {name}.gif --writes 256 -o {name}.cart")
     assert played(f"{name}.cart", width, height, len(frames)) == [rgb(frame) for frame in frames]
-    run(f"list {name}.cart")
-    run(f"play {name}.cart --frames {len(frames)} -o {name}.out.gif")
+    timed(f"list {name}.cart")
+    timed(f"play {name}.cart --frames {len(frames)} -o {name}.out.gif")
 
 
 def check_retimed(name, width, height, timing, frames):
-    assert b"matches the retimed loops exactly" in run(f"compile {name}.gif {timing} --writes 256 -o {name}.cart")
+    assert b"matches the retimed loops exactly" in timed(f"compile {name}.gif {timing} --writes 256 -o {name}.cart")
     assert played(f"{name}.cart", width, height, len(frames)) == [rgb(frame) for frame in frames]
 
 
 def mapped(name, width, height):
     """A map's colors, which the program reads back as a loop of one frame."""
-    assert b"repeating after 1 frame\n" in run(f"compile {name} -o map.cart")
+    assert b"repeating after 1 frame\n" in timed(f"compile {name} -o map.cart")
     return played("map.cart", width, height, 1)[0]
 
 
@@ -73,10 +56,6 @@ def listed_colors(report):
     return {words[0]: colors[(float(words[2]) >= 4) + (float(words[2]) >= 16)] for words in lines}
 
 
-def random_pixels(count):
-    return random.randbytes(count).translate(bytes(range(128)) * 2)
-
-
 random.seed(1)
 
 stripes = bytes(n // 5 % 128 for n in range(4096 * 3))
@@ -85,7 +64,7 @@ check_exact("wide", 4096, 4096, wide)
 check_retimed("wide", 4096, 4096, "--frame 50 --repeat 200", [wide[0], wide[1], wide[1], wide[2]])
 
 # Every history is in the top row, and each row is the one above it, moved left by a pixel.
-colors = listed_colors(run("compile wide.gif --colors 40 --all -o wide.cart --map wide.map.gif").decode())
+colors = listed_colors(timed("compile wide.gif --colors 40 --all -o wide.cart --map wide.map.gif").decode())
 first = {}
 for x in range(4096):
     first.setdefault((stripes[x], stripes[x + 5], stripes[x + 10]), f"{x},0")
@@ -99,8 +78,8 @@ check_retimed("long", 16, 16, "--frame 10 --repeat 655350", long + long[:1])
 check_retimed("long", 16, 16, "--frame 655350", long)
 
 noise = [random_pixels(320 * 200) for _ in range(64)]
-save_gif("noise.gif", 320, 200, noise)
-report = run("compile noise.gif --protect 10,0,100,1 --all -o noise.cart --map noise.map.gif").decode()
+save_gif("noise.gif", 320, 200, PALETTE, noise)
+report = timed("compile noise.gif --protect 10,0,100,1 --all -o noise.cart --map noise.map.gif").decode()
 frames = played("noise.cart", 320, 200, 64)
 assert len(frames) == len(noise)
 wrong = set()

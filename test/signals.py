@@ -5,16 +5,12 @@ import os
 import pathlib
 import random
 import signal
-import struct
 import subprocess
 import time
 
-PROGRAM = os.environ["PROGRAM"]
+from harness import command_line, random_pixels, run, save_gif
+
 SIGNALS = [signal.SIGINT, signal.SIGTERM, signal.SIGHUP]
-
-
-def run(arguments):
-    subprocess.run([PROGRAM, *arguments.split()], stdout=subprocess.DEVNULL, check=True)
 
 
 def start(arguments, ignored=()):
@@ -22,8 +18,7 @@ def start(arguments, ignored=()):
         for kind in SIGNALS:
             signal.signal(kind, signal.SIG_IGN if kind in ignored else signal.SIG_DFL)
 
-    command = [PROGRAM, *arguments.split()]
-    return subprocess.Popen(command, stdout=subprocess.PIPE, stderr=subprocess.PIPE, preexec_fn=set_signals)
+    return subprocess.Popen(command_line(arguments), stdout=subprocess.PIPE, stderr=subprocess.PIPE, preexec_fn=set_signals)
 
 
 def start_writing(arguments, ignored=()):
@@ -58,13 +53,9 @@ def reset(had):
 
 
 def save_noise(name, side):
-    """Two frames, which are the slowest to encode. With so many clear codes, each LZW code is a byte."""
-    out = bytearray(b"GIF89a" + struct.pack("<HH3B", side, side, 0x86, 0, 0) + bytes(range(128)) * 3)
-    pixels = random.randbytes(side * side).translate(bytes(range(128)) * 2)
-    for frame in [pixels, pixels.translate(bytes(n ^ 1 for n in range(256)))]:
-        out += b"," + struct.pack("<4H2B", 0, 0, side, side, 0, 7)
-        out += b"".join(b"\x41\x80" + frame[at : at + 64] for at in range(0, len(frame), 64)) + b"\1\x81\0"
-    pathlib.Path(name).write_bytes(out + b";")
+    """Two frames, which are the slowest to encode."""
+    pixels = random_pixels(side * side)
+    save_gif(name, side, side, bytes(range(128)) * 3, [pixels, pixels.translate(bytes(n ^ 1 for n in range(256)))])
 
 
 random.seed(1)

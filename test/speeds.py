@@ -3,25 +3,16 @@
 import math
 import os
 import random
-import struct
-import subprocess
 
+from harness import run, save_gif
+
+PALETTE = bytes(n // step % 5 * 63 for n in range(128) for step in (25, 5, 1))  # five levels of each channel
 CLEAR = 127
 
 
-def save_gif(name, width, height, count, delay, frame_at):
-    """There are five levels of each channel. With a clear code every so often, each LZW code is a byte."""
-    with open(name, "wb") as out:
-        out.write(b"GIF89a" + struct.pack("<HH3B", width, height, 0xF6, 0, 0))
-        out.write(bytes(n // step % 5 * 63 for n in range(128) for step in (25, 5, 1)))
-        for n in range(count):
-            frame = frame_at(2 * math.pi * n / count)
-            out.write(b"!\xf9\4\x09" + struct.pack("<H2Bc4H2B", delay, CLEAR, 0, b",", 0, 0, width, height, 0, 7))
-            for at in range(0, len(frame), 64):
-                piece = frame[at : at + 64]
-                out.write(bytes([len(piece) + 1, 128] + piece))
-            out.write(b"\1\x81\0")
-        out.write(b";")
+def save_loop(name, width, height, count, delay, frame_at):
+    frames = (bytes(frame_at(2 * math.pi * n / count)) for n in range(count))
+    save_gif(name, width, height, PALETTE, frames, delay, CLEAR)
 
 
 def save_sky(name, width, height, count, delay):
@@ -34,7 +25,7 @@ def save_sky(name, width, height, count, delay):
             for x, red in enumerate(reds)
         ]
 
-    save_gif(name, width, height, count, delay, frame_at)
+    save_loop(name, width, height, count, delay, frame_at)
 
 
 def save_ball(name, count, delay):
@@ -42,12 +33,11 @@ def save_ball(name, count, delay):
         right, down = 4 * math.cos(turn), 4 * math.sin(turn)
         return [110 if math.hypot(x - 8 - right, y - 8 - down) < 4 else CLEAR for y in range(16) for x in range(16)]
 
-    save_gif(name, 16, 16, count, delay, frame_at)
+    save_loop(name, 16, 16, count, delay, frame_at)
 
 
 def compile_scene(arguments, seconds):
-    command = [os.environ["PROGRAM"], "compile", "-o", "a.cart", *arguments.split()]
-    return subprocess.run(command, stdout=subprocess.PIPE, text=True, check=True, timeout=seconds).stdout
+    return run(f"compile -o a.cart {arguments}", timeout=seconds).decode()
 
 
 def check_scene(arguments, seconds, period, most_error):
@@ -62,13 +52,16 @@ def check_scene(arguments, seconds, period, most_error):
 
 random.seed(1)
 
+# The owner asked for these two scenes to take under 10 s and 15 s, with no worse an approximation.
+# Before they were made faster, check_scene measured their errors as 38.592 and 42.644, and each limit
+# is that plus 0.001. Those figures hold only for the noise that this seed gives.
 save_sky("sky.gif", 320, 200, 64, 4)
 save_ball("ball.gif", 13, 7)
-check_scene("sky.gif ball.gif --at 0,0 --at 100,100", 10, 23_296, 38.593)
+check_scene("sky.gif ball.gif --at 0,0 --at 100,100", seconds=10, period=23_296, most_error=38.593)
 
 save_sky("slow.gif", 320, 480, 60, 7)
 save_sky("fast.gif", 320, 480, 64, 4)
-check_scene("slow.gif fast.gif --at 0,0 --at 320,0", 15, 26_880, 42.645)
+check_scene("slow.gif fast.gif --at 0,0 --at 320,0", seconds=15, period=26_880, most_error=42.645)
 
 
 def work_on(arguments):

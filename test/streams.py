@@ -5,22 +5,17 @@ import itertools
 import os
 import pty
 import socket
-import subprocess
 import tempfile
 import termios
 
-PROGRAM = os.environ["PROGRAM"]
-
-
-def compile_to(stdout, *arguments, **options):
-    return subprocess.run([PROGRAM, "compile", *arguments], stdout=stdout, stderr=subprocess.PIPE, **options)
+from harness import attempt, run
 
 
 def check_refused(stdout, name, **options):
     """The loop is missing, so the refusal has to come before it's read."""
     before = sorted(os.listdir())
-    for outputs in [["-o", name], ["-o", "new.cart", "--map", name], ["-o", name, "--map", name]]:
-        done = compile_to(stdout, "missing.gif", *outputs, **options)
+    for outputs in [f"-o {name}", f"-o new.cart --map {name}", f"-o {name} --map {name}"]:
+        done = attempt(f"compile missing.gif {outputs}", stdout, **options)
         assert done.returncode == 2 and b"standard output" in done.stderr, (stdout, outputs, done)
         assert sorted(os.listdir()) == before
 
@@ -30,8 +25,8 @@ def contents(name):
         return file.read()
 
 
-subprocess.run([PROGRAM, "demo", "-o", "."], check=True)
-report = compile_to(subprocess.PIPE, "windows.gif", "-o", "right.cart", "--map", "right.gif", check=True).stdout
+run("demo -o .")
+report = run("compile windows.gif -o right.cart --map right.gif")
 
 os.symlink("/dev/stdout", "stream")
 os.symlink("out", "link")
@@ -61,7 +56,7 @@ check_refused(terminal, "/dev/tty", start_new_session=True, preexec_fn=lambda: f
 
 # Any other name gets just its own bytes, wherever the report goes.
 for (sink, _), (out, map) in itertools.product(sinks, [("a.cart", "a.gif"), ("/dev/null", "a.gif"), ("a.cart", "/dev/null")]):
-    compile_to(sink, "windows.gif", "-o", out, "--map", map, check=True)
+    run(f"compile windows.gif -o {out} --map {map}", stdout=sink)
     for name, right in [(out, "right.cart"), (map, "right.gif")]:
         if name != "/dev/null":
             assert contents(name) == contents(right)
