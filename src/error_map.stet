@@ -5,7 +5,7 @@ import ./gif_writer
 import ./report { Approximation }
 import ./scene { Scene }
 
-// Black marks nothing in a mask, so a map can be given back as one.
+// Black marks nothing in a mask that has no transparency, so a map can be given back as one.
 pub const black = 0x000000
 const blue = 0x0000FF
 const yellow = 0xFFFF00
